@@ -32,6 +32,15 @@ pub spec fn after_applying(changes: [Change], id: Id, held: Entry?) -> Entry? {
   after_applying(changes[..changes.size - 1], id, held)
 }
 
+pub proof fn applying_in_two_parts(first: [Change], second: [Change], id: Id, held: Entry?) {
+  claim after_applying(first + second, id, held)
+    == after_applying(second, id, after_applying(first, id, held))
+
+  if not second.is_empty() {
+    applying_in_two_parts(first, second[..second.size - 1], id, held)
+  }
+}
+
 // Whether a change tells an app that holds `before` something new, under the right name.
 spec fn is_news(change: Change, before: Statement) -> Bool {
   match change {

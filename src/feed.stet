@@ -1,0 +1,113 @@
+// One card's feed: every change so far, in order. The changes are the only record of its entries,
+// so what's compared with the next download is always just what apps have been told.
+import codec
+import json { Json }
+import sha256
+import ./changes { Change, Id, Statement, after_applying }
+import ./entry { Entry }
+import ./pages { Download }
+import ./reconcile
+
+// A card's name goes into a URL and a file name, so it has only characters that are safe in both.
+pub type Card = Text
+  where 1 <= it.size <= 128 and it.bytes.all(c => c.is_letter() or c.is_digit() or c is '-' | '_'),
+    "must be 1 to 128 letters, digits, hyphens or underscores"
+
+// All that has to be saved of a feed.
+pub data History {
+  card: Card,
+  as_of: Moment? = none,  // When the latest complete download began.
+  log: List<Change> = [],
+  next_id: Id = 1,
+  // For each size that the log has had after a download, a checksum of the card and of the log up
+  // to there. A cursor has both, so one from another card or from a lost history is refused.
+  checksums: Map<Size, Text> = Map(),
+}
+
+pub History is Json { is_saved = true }
+
+pub type Feed { pub readonly history: History, pub readonly statement: Statement }
+  // The statement is what an app has once it has applied the whole log.
+  claim every id: Id { @statement.get(id) == after_applying(@history.log, id, none) }
+  claim every id, _ in @statement { id < @history.next_id }
+
+pub fn Feed.new(card: Card) -> Feed { Feed { history: History { card }, statement: Map() } }
+
+// Returns none if the history contradicts itself.
+pub fn Feed.restore(take history: History) -> Feed? {
+  statement = changes.replay(history.log)
+  if statement.any((id, _) => id >= history.next_id) { return none }
+  if not history.log.is_empty() and not history.checksums.has(history.log.size) { return none }
+  Feed { history, statement }
+}
+
+// Adds whatever the download shows to have changed.
+pub fn Feed.record(edit self, download: Download, began: Moment) {
+  // The statement reproduces the download, with as many copies of each entry as it lists.
+  claim every entry: Entry {
+    if download.days.first <= entry.date <= download.days.last {
+      reconcile.copies(@statement, entry) == download.entries.count(each => each == entry)
+    }
+  }
+
+  // No entry of another day is removed or changed.
+  claim every id, entry in old @statement {
+    download.days.first <= entry.date <= download.days.last or @statement.get(id) == entry
+  }
+
+  // What apps have already been told is never rewritten.
+  claim @history.log.size >= old @history.log.size
+    and @history.log[..old @history.log.size] == old @history.log
+
+  cursor = @cursor()
+  var next_id = @history.next_id
+  after = reconcile.updated(@statement, download, edit next_id)
+  news = changes.between(@statement, after)
+  prove every id: Id {
+    after_applying(@history.log + news, id, none) == after.get(id)
+  } by {
+    changes.applying_in_two_parts(@history.log, news, id, none)
+  }
+
+  @statement = after
+  @history.as_of = began
+  @history.next_id = next_id
+  @history.log.extend(news)
+  if not news.is_empty() {
+    digest = sha256.sha256("{@history.card} {cursor} {json.encode(news)}")
+    @history.checksums[@history.log.size] = codec.hex(digest[..8])
+  }
+}
+
+// The cursor of an app that has applied no changes.
+pub const start = "0"
+
+// The cursor of an app that has applied every change so far.
+pub fn Feed.cursor(self) -> Text {
+  @cursor_at(@history.log.size) else panic("each download that changes the log adds a checksum")
+}
+
+fn Feed.cursor_at(self, position: Size) -> Text? {
+  if position == 0 { start } else { "{position}-{try @history.checksums.get(position)}" }
+}
+
+// Returns how much of the log a cursor stands for, or none if this feed didn't give it out.
+pub fn Feed.position_of(self, cursor: Str) -> Size? {
+  claim if result is some(position) { position <= @history.log.size }
+
+  position = try Size.of(try cursor.cut('-').0.to_int())
+  if position <= @history.log.size and @cursor_at(position) == cursor { position } else { none }
+}
+
+// Returns the changes for an app that has applied the log up to `position`. What came and went
+// while it was away is left out.
+pub fn Feed.changes_since(self, position: Size) -> List<Change> {
+  require position <= @history.log.size
+  claim every id: Id {
+    after_applying(result, id, after_applying(@history.log[..position], id, none))
+      == @statement.get(id)
+  }
+
+  if position == @history.log.size { return [] }
+  changes.between(changes.replay(@history.log[..position]), @statement)
+}

@@ -1,0 +1,88 @@
+import ./changes { Removal, Row }
+import ./samples { day, download, pending, posted }
+
+fn Feed.see(edit self, listed: [Entry]) { @record(download(1, 31, listed), day(31).start_of_day()) }
+
+fn Feed.since(self, cursor: Str) -> List<Change>? { @changes_since(try @position_of(cursor)) }
+
+test "an app that saw the pending purchase gets a change, and a new app just the final entry" {
+  var feed = Feed("visa")
+  feed.see([pending(5, 2000, "DINER"), pending(5, 100, "FUEL")])
+  cursor = feed.cursor()
+  final = posted(7, 2400, "Diner on Main")
+  feed.see([final])
+
+  expect feed.since(cursor) == [:removed(Removal { id: 2 }), :changed(Row { id: 1, entry: final })]
+  expect feed.since(start) == [:added(Row { id: 1, entry: final })]
+  expect feed.since(feed.cursor()) == []
+}
+
+test "the same download again changes nothing" {
+  var feed = Feed("visa")
+  listed = List.filled(2, posted(5, 450, "Cafe"))
+  feed.see(listed)
+  cursor = feed.cursor()
+  feed.see(listed)
+  expect feed.cursor() == cursor and feed.history.log.size == 2
+}
+
+test "a removed entry's id is never used again" {
+  var feed = Feed("visa")
+  feed.see([posted(5, 450, "Cafe")])
+  feed.see([])
+  feed.see([posted(5, 450, "Cafe")])
+  expect feed.statement.keys() == [2]
+}
+
+test "a cursor from another card, another history or nowhere is refused" {
+  var feed = Feed("visa"), other_card = Feed("amex"), other_history = Feed("visa")
+  feed.see([posted(5, 450, "Cafe")])
+  other_card.see([posted(5, 450, "Cafe")])
+  other_history.see([posted(5, 900, "Books")])
+  for cursor in [other_card.cursor(), other_history.cursor(), "", "1", "-1", "00", "2-a"] {
+    expect feed.position_of(cursor) is none
+  }
+}
+
+test "a history that contradicts itself isn't restored" {
+  var feed = Feed("visa")
+  feed.see([posted(5, 450, "Cafe")])
+  expect Feed.restore(History { ..feed.history, next_id: 1 }) is none
+  expect Feed.restore(History { ..feed.history, checksums: Map() }) is none
+}
+
+type Small = Int where 0 <= it <= 2
+data Sketch { on: Small, tip: Small, is_pending: Bool }
+
+fn Sketch.entry(self) -> Entry {
+  (on, amount) = (1 + @on * 6, 1000 + @tip * 200)
+  if @is_pending { pending(on, amount, "DINER") } else { posted(on, amount, "Diner") }
+}
+
+// The app here is as strict as one could be, and uses none of the feed's code.
+test "an app that asks only now and then always ends up with the latest download" (
+  rounds: List<(List<Sketch>, Bool)>,
+) {
+  var feed = Feed("visa"), cursor: Text = start, held = Map<Id, Entry>()
+  for (sketches, app_asks) in rounds {
+    listed = sketches.map(sketch => sketch.entry())
+    feed.see(listed)
+    feed = Feed.restore(json.decode_saved<History>(json.encode(feed.history)))
+      else panic("a saved feed can be restored")
+    if not app_asks { continue }
+
+    for change in feed.since(cursor) else panic("the feed gave out this cursor") {
+      match change {
+        :added(row) => expect not held.has(row.id)
+        :changed(row) => expect held[row.id].status is :pending and held[row.id] != row.entry
+        :removed(removal) => expect held.swap_remove(removal.id) is not none
+      }
+
+      if change is :added(row) | :changed(row) { held[row.id] = row.entry }
+    }
+
+    cursor = feed.cursor()
+    expect held.values().map(e => json.encode(e)).sorted()
+      == listed.map(e => json.encode(e)).sorted()
+  }
+}
