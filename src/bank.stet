@@ -1,0 +1,50 @@
+// The bank's old system, which lists a card's activity a page at a time.
+import backoff
+import web
+import ./feed { Card }
+import ./pages { Days, Download, Flaw, Page }
+
+pub type Bank { api: web.Client }
+
+// Why there's no complete download, in words that an app may be shown.
+pub data Incomplete { problem: Text }
+
+const tries_per_page = 4
+const tries_per_download = 3
+
+pub fn Bank.new(take api: web.Client) -> Bank { Bank { api: web.Client { ..api, timeout: 30s } } }
+
+// Starts again from the first page if the list changes while it's being read.
+pub fn Bank.download(self, card: Card, days: Days) -> Download fails Incomplete {
+  var retries = backoff.Backoff.new(max_attempts: tries_per_download, first_delay: 1s)
+  loop {
+    return pages.download(days, number => @page(card, days, number)) catch Flaw(flaw) {
+      if flaw is :moved and retries.wait() { continue }
+      fail Incomplete { problem: flaw.message }
+    }
+  }
+}
+
+// A page that fails is asked for again by itself, since requests are too few to waste.
+fn Bank.page(self, card: Card, days: Days, number: Int) -> Page {
+  var retries = backoff.Backoff.new(max_attempts: tries_per_page, first_delay: 1s)
+  loop {
+    outcome = @api.send(
+      "/cards/{card}/activity?from={days.first}&to={days.last}&page={number}",
+      web.Request {},
+    )
+    :response(response) = outcome else {
+      if retries.wait() { continue }
+      fail Incomplete { problem: "the bank didn't send page {number}" }
+    }
+
+    if response.status == 200 {
+      return response.parse_json<Page>() catch _ {
+        fail Incomplete { problem: "the bank's page {number} can't be read" }
+      }
+    }
+
+    if response.status is 429 | 500..=599 and retries.wait() { continue }
+    fail Incomplete { problem: "the bank answered page {number} with status {response.status}" }
+  }
+}
