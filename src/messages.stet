@@ -1,0 +1,67 @@
+// What apps ask, and what they're told. Each is one line of JSON.
+import json { Json }
+import ./changes { Change, Id, after_applying }
+import ./feed { Card, Feed }
+
+pub data Request { app: Text, card: Card, cursor: Text = feed.start }
+
+pub Request is Json
+
+pub type Answer =
+  | current(Update)
+  | stale(Update)            // The download failed, so this is as of the one before.
+  | unknown_cursor(Refusal)  // The app has to drop what it holds, and ask with no cursor.
+  | unavailable(Refusal)
+  | invalid(BadLine)
+
+// An app whose cursor is `after` applies the changes, and then its cursor is `cursor`.
+pub data Update {
+  app: Text,
+  card: Card,
+  problem: Text?,
+  as_of: Moment?,
+  after: Text,
+  cursor: Text,
+  changes: List<Change>,
+}
+
+pub data Refusal { app: Text, card: Card, problem: Text }
+pub data BadLine { line: Int, problem: Text }
+
+pub Answer is Json { tag = :member("status") }
+
+// A misspelled "cursor" is refused, since the app would otherwise be sent everything again.
+pub fn parse_request(line: [u8]) -> Request { json.decode_strict<Request>(line) }
+
+// `problem` says why the feed couldn't be brought up to date, if it couldn't.
+pub fn answer(request: Request, source: Feed, problem: Text?) -> Answer {
+  // An app that applies the changes has the feed's statement.
+  claim if source.position_of(request.cursor) is some(position) {
+    result is :current(update) | :stale(update) and every id: Id {
+      after_applying(update.changes, id, after_applying(source.history.log[..position], id, none))
+        == source.statement.get(id)
+    }
+  } else {
+    result is :unknown_cursor(_)
+  }
+
+  claim if result is :current(_) { problem is none }
+
+  position = source.position_of(request.cursor)
+    else return :unknown_cursor(request.refusal("this card's feed never gave out that cursor"))
+  update = Update {
+    app: request.app,
+    card: request.card,
+    problem,
+    as_of: source.history.as_of,
+    after: request.cursor,
+    cursor: source.cursor(),
+    changes: source.changes_since(position),
+  }
+
+  if problem is none { :current(update) } else { :stale(update) }
+}
+
+pub fn Request.refusal(self, problem: Str) -> Refusal {
+  Refusal { app: @app, card: @card, problem }
+}
