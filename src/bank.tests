@@ -1,5 +1,4 @@
 import json
-import ./entry { Entry }
 import ./samples { day, posted }
 
 fn page_of(total: Size, amount: Int) -> web.SendResult {
