@@ -16,7 +16,10 @@ data Options {
   fresh_for: Duration = 5m,     // how long a download goes on answering requests
   history_days: DayCount = 90,  // how far back a card's first download goes
   overlap_days: DayCount = 14,  // how many days each later download looks at again
+  downloads: Count = 4,         // how many cards to download at once
 }
+
+type Count = Int where 1 <= it <= 1_000_000
 
 Options is cli.Cli { folder as "FOLDER", fresh_for as "--fresh-for DURATION" }
 
@@ -39,10 +42,12 @@ fn main() -> u8 {
     bank: Bank(api),
     store: feeds,
     schedule: Schedule { fresh_for, history_days, overlap_days },
+    max_downloads: options.downloads,
   }.run() catch e {
     return match e {
       OutputLost(lost) => io.report(3, "statement-feed: answers were lost: {lost.cause}")
       io.Error(cause) => io.report(3, "statement-feed: requests were lost: {cause}")
+      else => io.report(3, "statement-feed: some requests weren't answered: {e}")
     }
   }
 

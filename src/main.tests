@@ -18,6 +18,7 @@ with scenarios
 shared type FakeBank {
   cards: Map<Text, List<Entry>> = Map(),
   broken_page: Int? = none,
+  slow_cards: Set<Text> = Set(),
   requests: List<Moment> = [],
 }
 
@@ -34,7 +35,10 @@ FakeBank is Peers {
 
     listed = all.filter(entry => request.query["from"] <= "{entry.date}" <= request.query["to"])
     entries = listed[min((number - 1) * page_size, listed.size)..].first_items(page_size)
-    FakeResponse { body: json.encode(Page { total: listed.size, entries }) }
+    FakeResponse {
+      body: json.encode(Page { total: listed.size, entries }),
+      delay_ms: if @slow_cards.has(card) { 5000 } else { 0 },
+    }
   }
 }
 
@@ -154,7 +158,79 @@ test "a download that fails partway removes nothing, and the next one catches up
   })
 }
 
+// ## Several things at once
+
+// The app and the card of each answer, which have to be current.
+fn answered(output: Str) -> List<Text> {
+  answers_in(output).map(answer => {
+    :current(update) = answer else panic("not current: {output}")
+    "{update.app} {update.card}"
+  })
+}
+
+test "requests that come before or during a download share it, and each is answered in turn" {
+  with_bank(() => {
+    Peers.cards["visa"] = monday()[..2]
+    Peers.slow_cards.add("visa")
+    process = start_command("state --fresh-for 0s")
+    process.type_text(App { name: "a" }.request() + App { name: "b" }.request())
+    wait(2s)
+    process.type_text(App { name: "c" }.request())
+    wait(10s)
+    expect answered(process.stdout()) == ["a visa", "b visa", "c visa"] and Peers.requests.size == 1
+
+    process.type_text(App { name: "d" }.request())
+    process.close_input()
+    expect process.wait_for_exit(1m) == 0
+    expect answered(process.stdout()).size == 4 and Peers.requests.size == 2
+  })
+}
+
+test "a slow card doesn't hold up another" {
+  with_bank(() => {
+    for card in ["slow", "quick"] { Peers.cards[card] = monday() }
+    Peers.slow_cards.add("slow")
+    run = run_command(
+      "state",
+      input: App { card: "slow" }.request() + App { card: "quick" }.request(),
+    )
+    expect answered(run.stdout) == ["penny quick", "penny slow"]
+  })
+}
+
+test "only so many cards are downloaded at once, and a fresh one doesn't wait for them" {
+  with_bank(() => {
+    var app = App {}
+    Peers.cards["visa"] = []
+    _ = app.refresh()
+
+    process = start_command("state --downloads 2")
+    for card in ["a", "b", "c"] {
+      Peers.cards[card] = []
+      Peers.slow_cards.add(card)
+      process.type_text(App { card }.request())
+    }
+
+    process.type_text(app.request())
+    wait(2s)
+    expect answered(process.stdout()) == ["penny visa"] and Peers.requests.size == 1 + 2
+
+    process.close_input()
+    expect process.wait_for_exit(1m) == 0 and answered(process.stdout()).size == 4
+  })
+}
+
 // ## Mistakes
+
+test "the worker stops when nobody reads its answers, though its input is still open" {
+  with_bank(() => {
+    Peers.cards["visa"] = []
+    process = start_command("state")
+    process.close_output()
+    process.type_text(App {}.request())
+    expect process.wait_for_exit(1m) == 3 and process.stderr().contains("answers were lost")
+  })
+}
 
 test "a bad line gets its own answer, and the others are still served" {
   with_bank(() => {
