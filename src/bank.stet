@@ -2,9 +2,10 @@
 import backoff
 import web
 import ./feed { Card }
+import ./pace { Pace }
 import ./pages { Days, Download, Flaw, Page }
 
-pub type Bank { api: web.Client }
+pub type Bank { api: web.Client, pub readonly pace: Pace }
 
 // Why there's no complete download, in words that an app may be shown.
 pub data Incomplete { problem: Text }
@@ -12,10 +13,13 @@ pub data Incomplete { problem: Text }
 const tries_per_page = 4
 const tries_per_download = 3
 
-pub fn Bank.new(take api: web.Client) -> Bank { Bank { api: web.Client { ..api, timeout: 30s } } }
+// The client mustn't retry by itself, since each try needs a turn.
+pub fn Bank.new(take api: web.Client, take pace: Pace) -> Bank {
+  Bank { api: web.Client { ..api, timeout: 30s, retry: none }, pace }
+}
 
 // Starts again from the first page if the list changes while it's being read.
-pub fn Bank.download(self, card: Card, days: Days) -> Download fails Incomplete {
+pub fn Bank.download(self, card: Card, days: Days) -> Download {
   var retries = backoff.Backoff.new(max_attempts: tries_per_download, first_delay: 1s)
   loop {
     return pages.download(days, number => @page(card, days, number)) catch Flaw(flaw) {
@@ -29,11 +33,7 @@ pub fn Bank.download(self, card: Card, days: Days) -> Download fails Incomplete 
 fn Bank.page(self, card: Card, days: Days, number: Int) -> Page {
   var retries = backoff.Backoff.new(max_attempts: tries_per_page, first_delay: 1s)
   loop {
-    outcome = @api.send(
-      "/cards/{card}/activity?from={days.first}&to={days.last}&page={number}",
-      web.Request {},
-    )
-    :response(response) = outcome else {
+    response = @request(card, days, number) else {
       if retries.wait() { continue }
       fail Incomplete { problem: "the bank didn't send page {number}" }
     }
@@ -47,4 +47,23 @@ fn Bank.page(self, card: Card, days: Days, number: Int) -> Page {
     if response.status is 429 | 500..=599 and retries.wait() { continue }
     fail Incomplete { problem: "the bank answered page {number} with status {response.status}" }
   }
+}
+
+// Returns none if no whole response came.
+fn Bank.request(self, card: Card, days: Days, number: Int) -> web.Response? {
+  claim before web.Client.send(_, _, _) { Pace.take_turn returned _ }
+  claim web.Client.send.calls.size <= 1
+
+  @pace.take_turn()
+  :response(response) = @api.send(
+    "/cards/{card}/activity?from={days.first}&to={days.last}&page={number}",
+    web.Request {},
+  ) else return none
+
+  asked_for = response.retry_after(Clock.now())
+  if response.status == 429 or (response.status == 503 and asked_for is not none) {
+    @pace.pause(asked_for)
+  }
+
+  response
 }

@@ -1,5 +1,12 @@
 import json
+import rate_limit
+import system { FakeDisk }
+import ./pace { Turns }
 import ./samples { day, posted }
+
+const limit = rate_limit.WindowLimit { n: 100, per: 1s }
+
+with Turns = rate_limit.Limiter.new(limit), Fs, Disk, FileInfo, FileControl = FakeDisk.new()
 
 fn page_of(total: Size, amount: Int) -> web.SendResult {
   web.reply(200, json.encode(Page { total, entries: [posted(5, amount, "Cafe")] }))
@@ -8,9 +15,10 @@ fn page_of(total: Size, amount: Int) -> web.SendResult {
 // Returns the amounts that were downloaded, or else the problem, and the number of requests.
 fn download_from(take replies: List<web.SendResult>) -> (Text, Int) {
   var http = web.FakeHttp { replies }
-  bank = Bank(web.Client { site: web.site("https://bank.example") })
+  bank =
+    Bank(web.Client { site: web.site("https://bank.example") }, Pace { limit, file: "requests" })
   outcome = with Http = edit http {
-    "{bank.download("visa", Days { first: day(1), last: day(31) }).entries.map(e => e.amount)}" catch e {
+    "{bank.download("visa", Days { first: day(1), last: day(31) }).entries.map(e => e.amount)}" catch Incomplete(e) {
       e.problem
     }
   }

@@ -4,10 +4,12 @@
 // system is, and BANK_TOKEN is the token for it.
 import cli
 import io
+import rate_limit
 import web
 import ./bank { Bank }
+import ./pace { Pace }
 import ./schedule { DayCount, Schedule }
-import ./store
+import ./store { StoreError }
 import ./worker { OutputLost, Worker }
 
 // Reads requests for card activity from standard input, and prints the changes for each.
@@ -17,11 +19,16 @@ data Options {
   history_days: DayCount = 90,  // how far back a card's first download goes
   overlap_days: DayCount = 14,  // how many days each later download looks at again
   downloads: Count = 4,         // how many cards to download at once
+  requests: Count = 30,         // how many requests the bank allows in each period
+  per: Period = 1m,             // the length of that period
 }
 
 type Count = Int where 1 <= it <= 1_000_000
+type Period = Duration where 1ms <= it <= 744h
 
-Options is cli.Cli { folder as "FOLDER", fresh_for as "--fresh-for DURATION" }
+Options is cli.Cli {
+  folder as "FOLDER", fresh_for as "--fresh-for DURATION", per as "--per DURATION"
+}
 
 fn main() -> u8 {
   options = cli.read<Options>("statement-feed") catch e { return cli.report(e) }
@@ -38,8 +45,9 @@ fn main() -> u8 {
   }
 
   Options { fresh_for, history_days, overlap_days, .. } = options
+  limit = rate_limit.WindowLimit { n: options.requests, per: options.per }
   all_current = Worker {
-    bank: Bank(api),
+    bank: Bank(api, Pace { limit, file: feeds.requests_file() }),
     store: feeds,
     schedule: Schedule { fresh_for, history_days, overlap_days },
     max_downloads: options.downloads,
@@ -47,6 +55,7 @@ fn main() -> u8 {
     return match e {
       OutputLost(lost) => io.report(3, "statement-feed: answers were lost: {lost.cause}")
       io.Error(cause) => io.report(3, "statement-feed: requests were lost: {cause}")
+      StoreError(cause) => io.report(2, "statement-feed: {cause.message}")
       else => io.report(3, "statement-feed: some requests weren't answered: {e}")
     }
   }

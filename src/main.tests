@@ -19,6 +19,7 @@ shared type FakeBank {
   cards: Map<Text, List<Entry>> = Map(),
   broken_page: Int? = none,
   slow_cards: Set<Text> = Set(),
+  refusals: List<FakeResponse> = [],
   requests: List<Moment> = [],
 }
 
@@ -28,6 +29,7 @@ FakeBank is Peers {
   fn respond(edit self, request: PeerRequest) -> FakeResponse {
     @requests.push(request.at)
     expect request.header("authorization") == "Bearer placeholder-token"
+    if @refusals.pop() is some(refusal) { return refusal }
     ["GET", "cards", card, "activity"] = request.route else panic("the bank has one route")
     all = @cards.get(card) else return FakeResponse { status: 404 }
     number = request.query["page"].to_int() else panic("a page is a number")
@@ -220,7 +222,69 @@ test "only so many cards are downloaded at once, and a fresh one doesn't wait fo
   })
 }
 
+// ## The bank's allowance
+
+fn busiest_minute() -> Int {
+  times = Peers.requests
+  times.map(start => times.count(at => start <= at < start + 1m)).max() else 0
+}
+
+fn requests_for_new_cards(names: [Str]) -> Text {
+  for card in names { Peers.cards[card] = monday() }
+  names.map(card => App { card }.request()).join("")
+}
+
+test "pages, second readings and retries of all cards share one allowance" {
+  with_bank(() => {
+    Peers.refusals = List.filled(3, FakeResponse { status: 500 })
+    run = run_command("state --requests 6", input: requests_for_new_cards([
+      "a", "b", "c", "d", "e",
+    ]))
+    expect answered(run.stdout).size == 5
+    expect Peers.requests.size == 5 * 5 + 3 and busiest_minute() == 6
+  })
+}
+
+test "a restart doesn't renew the allowance" {
+  with_bank(() => {
+    for card in ["a", "b", "c"] {
+      expect run_command("state --requests 6", input: requests_for_new_cards([card])).exit_code == 0
+    }
+
+    expect Peers.requests.size == 3 * 5 and busiest_minute() == 6
+  })
+}
+
+test "when the bank asks for a pause, every card waits" {
+  (refusal, pause) = each(
+    (FakeResponse { status: 429, headers: [("retry-after", "300")] }, 5m),
+    (FakeResponse { status: 503, headers: [("retry-after", "300")] }, 5m),
+    (FakeResponse { status: 429 }, 1m),
+  )
+  with_bank(() => {
+    Peers.refusals = [refusal]
+    process = start_command("state")
+    process.type_text(requests_for_new_cards(["a"]))
+    wait(10s)
+    process.type_text(requests_for_new_cards(["b"]))
+    process.close_input()
+    expect process.wait_for_exit(10m) == 0
+    expect pause <= Peers.requests[1] - Peers.requests[0] < pause + 5s
+  })
+}
+
 // ## Mistakes
+
+test "the worker won't start if it can't tell how much of the allowance is left" {
+  with_bank(() => {
+    expect run_command("state") == CommandResult {}
+    write_file("state/requests.json", "[")
+    run = run_command("state")
+    expect run.exit_code == 2
+      and run.stderr.contains("requests.json")
+      and run.stderr.contains("damaged")
+  })
+}
 
 test "the worker stops when nobody reads its answers, though its input is still open" {
   with_bank(() => {

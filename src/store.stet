@@ -6,7 +6,7 @@ import ./feed { Card, Feed, History }
 
 pub type Store { folder: Path }
 
-// A card's file can't be read or saved. The message is for the operator.
+// A file can't be read or saved. The message is for the operator.
 pub data StoreError { message: LogLine }
 
 // Returns the store, and the lock that keeps other workers out of it.
@@ -16,6 +16,9 @@ pub fn open(folder: Path) -> (Store, io.Lock) {
   io.make_private_folders("{folder}/cards")
   (Store { folder }, lock)
 }
+
+// Where the times of recent requests to the bank are kept.
+pub fn Store.requests_file(self) -> Path { "{@folder}/requests.json" }
 
 fn Store.file(self, card: Card) -> Path { "{@folder}/cards/{card}.json" }
 

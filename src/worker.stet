@@ -4,11 +4,13 @@
 import io
 import json
 import queue
+import rate_limit
 import semaphore
 import tasks
-import ./bank { Bank }
+import ./bank { Bank, Incomplete }
 import ./feed { Card, Feed }
 import ./messages { Answer, BadLine, Request }
+import ./pace { Turns }
 import ./schedule { Schedule }
 import ./store { Store, StoreError }
 import ./waiting { Waiting }
@@ -33,7 +35,9 @@ fn send(take answer: Answer) {
 pub fn Worker.run(self) -> Bool {
   with Requests = Waiting(),
       Downloads = semaphore.Semaphore.new(@max_downloads),
+      Turns = rate_limit.Limiter.new(@bank.pace.limit),
       Answers = queue.Queue<Answer>.new(64) {
+    @bank.pace.resume()
     (all_current, _) = tasks.all(
       () => print_answers(),
       () => {
@@ -133,7 +137,7 @@ fn Worker.download(self, card: Card) -> Outcome {
 
   var source = @store.load(card)
   began = Clock.now()
-  complete = @bank.download(card, @schedule.days_to_download(source, began)) catch e {
+  complete = @bank.download(card, @schedule.days_to_download(source, began)) catch Incomplete(e) {
     if tasks.cancel_reason() is some(reason) { fail reason }
     Log.line("card {card}: {e.problem}")
     return :stale(source, e.problem)
