@@ -12,6 +12,10 @@ import ./schedule { DayCount, Schedule }
 import ./store { StoreError }
 import ./worker { OutputLost, Worker }
 
+// There's no way around the claims on these two functions.
+claim never uses network except [Bank.request]
+claim never uses store.Store.save except [Worker.download]
+
 // Reads requests for card activity from standard input, and prints the changes for each.
 data Options {
   folder: cli.File,             // where the feeds are kept

@@ -2,8 +2,8 @@
 // begins on 2027-03-01, which is day 1.
 import json
 import server/scenarios {
-  CommandResult, FakeResponse, PeerRequest, Peers, peer_address, read_file, run_command,
-  start_command, wait, write_file,
+  CommandResult, FakeResponse, PeerRequest, Peers, peer_address, power_loss, read_file, run_command,
+  set_peer, start_command, wait, write_file,
 }
 import ./changes { Change, Id, Removal, Row }
 import ./entry { Entry }
@@ -20,6 +20,8 @@ shared type FakeBank {
   broken_page: Int? = none,
   slow_cards: Set<Text> = Set(),
   refusals: List<FakeResponse> = [],
+  // After this many requests in all, the visa card's list changes to this.
+  upcoming: (Int, List<Entry>)? = none,
   requests: List<Moment> = [],
 }
 
@@ -27,6 +29,7 @@ const page_size = 2
 
 FakeBank is Peers {
   fn respond(edit self, request: PeerRequest) -> FakeResponse {
+    if @upcoming is some((after, listed)) and @requests.size == after { @cards["visa"] = listed }
     @requests.push(request.at)
     expect request.header("authorization") == "Bearer placeholder-token"
     if @refusals.pop() is some(refusal) { return refusal }
@@ -270,6 +273,94 @@ test "when the bank asks for a pause, every card waits" {
     process.close_input()
     expect process.wait_for_exit(10m) == 0
     expect pause <= Peers.requests[1] - Peers.requests[0] < pause + 5s
+  })
+}
+
+// ## Faults
+
+test "a purchase that posts in the middle of a download never makes another look removed" {
+  requests_before = each(0..=5)
+  with_bank(() => {
+    var app = App {}
+    others = [
+      posted(1, 450, "Cafe"),
+      posted(1, 450, "Cafe"),
+      posted(1, 900, "Books"),
+      posted(1, 5, "Bag"),
+    ]
+    Peers.cards["visa"] = [pending(1, 2000, "DINER")] + others
+    _ = app.refresh()
+
+    final = posted(2, 2400, "Diner")
+    Peers.upcoming = (Peers.requests.size + requests_before, others + [final])
+    wait(1h)
+    first = app.refresh()
+    wait(1h)
+    expect first + app.refresh() == [:changed(Row { id: 1, entry: final })]
+  })
+}
+
+// Applies the answers that got out before a run ended. Each has to leave the app with all of
+// Monday's entries or all of Wednesday's.
+fn App.apply_whole_lines(edit self, output: Str) {
+  (lines, some(_)) = output.cut_last('\n') else return
+  for answer in answers_in(lines) {
+    expect answer is :current(_) | :stale(_) | :unavailable(_)
+    if answer is :current(update) | :stale(update) and update.card == @card {
+      @apply(update)
+      expect @holds(wednesday()) or (answer is :stale(_) and @holds(monday()))
+    }
+  }
+}
+
+test "whatever fails, apps hold a complete download, and their cursors outlast a power cut" {
+  set_time_limit(120s)
+  with_bank(() => {
+    var apps = [App {}, App { name: "ledgerly", card: "amex" }]
+    for edit app in apps {
+      Peers.cards[app.card] = monday()
+      _ = app.refresh()
+      Peers.cards[app.card] = wednesday()
+    }
+
+    wait(48h)
+
+    // The second run may find what the first one left half done.
+    for is_faulty in [true, false] {
+      input = apps.map(app => app.request()).join("")
+      run = if is_faulty {
+        simulate(() => run_command("state", input: input))
+      } else {
+        run_command("state", input: input)
+      }
+
+      for edit app in apps { app.apply_whole_lines(run.stdout) }
+    }
+
+    power_loss()
+    wait(1h)
+    for edit app in apps { expect app.refresh().is_empty() and app.holds(wednesday()) }
+  })
+}
+
+test "with an unreliable bank, every request is answered once" {
+  set_time_limit(120s)
+  with_bank(() => {
+    cards: [Str] = ["a", "b", "a", "c", "b", "a"]
+    input = requests_for_new_cards(cards)
+    set_peer("bank", :flaky(30))
+    run = simulate(only: [], () => run_command("state", input: input))
+
+    var answered_cards = List<Text>()
+    for answer in answers_in(run.stdout) {
+      (:current(update) | :stale(update)) = answer else panic("no update: {run.stdout}")
+      var app = App { card: update.card }
+      app.apply(update)
+      expect app.holds(if answer is :current(_) { monday() } else { [] })
+      answered_cards.push(update.card)
+    }
+
+    expect answered_cards.sorted().join("") == "aaabbc"
   })
 }
 
