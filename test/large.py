@@ -1,0 +1,98 @@
+#!/usr/bin/env python3
+"""Runs the built program, over real HTTP, on one very busy card and on many requests at once."""
+import datetime
+import json
+import os
+import subprocess
+import sys
+import time
+from collections import Counter
+from pathlib import Path
+
+sys.dont_write_bytecode = True
+sys.path.insert(0, str(Path(__file__).resolve().parent.parent / "demo"))
+import bank
+
+cards = {}
+bank_requests = []
+
+
+def activity(card, _first, _last):
+    bank_requests.append(card)
+    return cards.get(card)
+
+
+def entry(days_ago, amount, merchant, status):
+    date = datetime.date.today() - datetime.timedelta(days=days_ago)
+    return {"date": date.isoformat(), "amount": amount, "merchant": merchant, "status": status}
+
+
+def ask(requests, *options):
+    began = time.monotonic()
+    run = subprocess.run(
+        [os.environ["PROGRAM"], "state", "--requests", "100000", "--per", "1s", *options],
+        input="".join(json.dumps(request) + "\n" for request in requests),
+        env={**os.environ, "BANK_URL": os.environ["URL"], "BANK_TOKEN": "placeholder-token"},
+        capture_output=True,
+        text=True,
+        timeout=300,
+    )
+    assert run.returncode == 0, run.stderr
+    print(f"{len(requests)} requests took {time.monotonic() - began:.1f} s")
+    return [json.loads(line) for line in run.stdout.splitlines()]
+
+
+def apply(held, answer):
+    for change in answer["changes"]:
+        assert (change["id"] in held) == (change["type"] != "added"), change
+        if change["type"] == "removed":
+            del held[change["id"]]
+        else:
+            held[change["id"]] = change["entry"]
+    return held
+
+
+def tally(entries):
+    return Counter(json.dumps(entry, sort_keys=True) for entry in entries)
+
+
+def shop(number):
+    return "".join("bcdfghjklm"[int(digit)] + "o" for digit in f"{number:05}")
+
+
+def busy_card(pending_count=3_000, posted_count=50_000):
+    """Every pending purchase posts at once, with a tip and a longer name."""
+    settled = [entry(n % 10, 450, "Cafe", "posted") for n in range(posted_count)]
+    cards["fleet"] = settled + [
+        entry(3, 2000, f"SQ *{shop(n).upper()}", "pending") for n in range(pending_count)
+    ]
+    [first] = ask([{"app": "penny", "card": "fleet"}])
+    held = apply({}, first)
+    assert tally(held.values()) == tally(cards["fleet"])
+
+    cards["fleet"] = settled + [
+        entry(1, 2400, f"{shop(n)} Oakland", "posted") for n in range(pending_count)
+    ]
+    request = {"app": "penny", "card": "fleet", "cursor": first["cursor"]}
+    [second] = ask([request], "--fresh-for", "0s")
+    assert Counter(change["type"] for change in second["changes"]) == {"changed": pending_count}
+    assert tally(apply(held, second).values()) == tally(cards["fleet"])
+
+
+def many_requests(card_count=1_000, app_count=20):
+    """Each card is downloaded once, however many apps ask."""
+    names = [f"card-{n}" for n in range(card_count)]
+    for n, name in enumerate(names):
+        cards[name] = [entry(1, n, "Cafe", "posted")] * 3
+    bank_requests.clear()
+    requests = [{"app": f"app-{n}", "card": name} for n in range(app_count) for name in names]
+    answers = ask(requests)
+    assert tally({"app": a["app"], "card": a["card"]} for a in answers) == tally(requests)
+    assert all(tally(apply({}, a).values()) == tally(cards[a["card"]]) for a in answers)
+    assert sorted(bank_requests) == sorted(names)
+
+
+if __name__ == "__main__":
+    bank.start(int(os.environ["PORT"]), activity, page_size=500)
+    busy_card()
+    many_requests()
