@@ -37,7 +37,9 @@ pub fn Name.matches(self, other: Name) -> Bool {
 }
 
 fn begins(short: [Text], long: [Text]) -> Bool {
-  not short.is_empty() and (begins_by_words(short, long) or begins_by_letters(short, long))
+  // A busy card compares many pairs, and the first letter rules out most without joining words.
+  if short.is_empty() or long.is_empty() or short[0].get(0) != long[0].get(0) { return false }
+  begins_by_words(short, long) or begins_by_letters(short, long)
 }
 
 fn begins_by_words(short: [Text], long: [Text]) -> Bool {

@@ -57,7 +57,7 @@ def tally(entries):
 
 
 def shop(number):
-    return "".join("bcdfghjklm"[int(digit)] + "o" for digit in f"{number:05}")
+    return "".join("bcdfghjklm"[int(digit)] + "o" for digit in reversed(f"{number:05}"))
 
 
 def busy_card(pending_count=3_000, posted_count=50_000):
