@@ -39,7 +39,8 @@ fn Bank.page(self, card: Card, days: Days, number: Int) -> Page {
     }
 
     if response.status == 200 {
-      return response.parse_json<Page>() catch _ {
+      return response.parse_json<Page>() catch e {
+        Log.line("card {card}: page {number}: {e}")
         fail Incomplete { problem: "the bank's page {number} can't be read" }
       }
     }

@@ -1,12 +1,14 @@
 import json
 import rate_limit
-import system { FakeDisk }
+import system { FakeDisk, FakeLog }
 import ./pace { Turns }
 import ./samples { day, posted }
 
 const limit = rate_limit.WindowLimit { n: 100, per: 1s }
 
-with Turns = rate_limit.Limiter.new(limit), Fs, Disk, FileInfo, FileControl = FakeDisk.new()
+with Turns = rate_limit.Limiter.new(limit),
+  Fs, Disk, FileInfo, FileControl = FakeDisk.new(),
+  Log = FakeLog.new()
 
 fn page_of(total: Size, amount: Int) -> web.SendResult {
   web.reply(200, json.encode(Page { total, entries: [posted(5, amount, "Cafe")] }))
@@ -41,6 +43,7 @@ test "a refusal or a page that makes no sense is never taken for an empty list" 
   expect download_from([web.reply(204)]) == ("the bank answered page 1 with status 204", 1)
   body = each("", "<html>", `{}`, `{"total":0}`, `{"entries":[]}`, `{"total":0,"entries":null}`)
   expect download_from([web.reply(200, body)]) == ("the bank's page 1 can't be read", 1)
+  expect Log.lines is [line] and line.starts_with("card visa: page 1: ")
 }
 
 test "a list that moved is read again from its first page, up to three times" {
