@@ -55,6 +55,16 @@ pub fn Feed.record(edit self, download: Download, began: Moment) {
     download.days.first <= entry.date <= download.days.last or @statement.get(id) == entry
   }
 
+  // Nothing is added on another day either.
+  claim every id, entry in @statement {
+    download.days.first <= entry.date <= download.days.last or (old @statement).get(id) == entry
+  }
+
+  // A final entry may be removed, but it never turns into another.
+  claim every id, entry in @statement {
+    if (old @statement).get(id) is some(seen) and seen.status is :posted { entry == seen }
+  }
+
   // What apps have already been told is never rewritten.
   claim @history.log.size >= old @history.log.size
     and @history.log[..old @history.log.size] == old @history.log
