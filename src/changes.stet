@@ -55,9 +55,7 @@ pub fn replay(changes: [Change]) -> Statement {
   claim every id: Id { result.get(id) == after_applying(changes, id, none) }
 
   var statement = Statement()
-  for at, change in changes {
-    invariant every id: Id { statement.get(id) == after_applying(changes[..at], id, none) }
-
+  for change in changes {
     match change {
       :added(row) | :changed(row) => statement[row.id] = row.entry
       :removed(removal) => _ = statement.swap_remove(removal.id)
@@ -84,6 +82,7 @@ pub fn between(before: Statement, after: Statement) -> List<Change> {
   }
 
   for listed, entry in after {
+    // Each id is up to date, except those that this loop has yet to reach.
     invariant every id: Id {
       after_applying(changes, id, before.get(id))
         == if _rest.has(id) { before.get(id) } else { after.get(id) }
