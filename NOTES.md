@@ -5,6 +5,8 @@ SPEC.md is a brief, so these were decided here. The owner should confirm them.
 - **What does the old system's interface look like?** It's taken to be HTTP, with numbered pages that each give the whole list's size, and to answer for every day that it's asked about. A system that silently left out old days would make their entries look removed.
 - **How do apps reach the worker?** The bank's gateway is taken to pass their requests to standard input, and to have checked already that the app may see the card. The worker checks no consent.
 - **What does "reproduces the latest complete download" mean for older days?** A download covers a range of days. Inside it, the feed matches the download exactly. Outside it, entries stay as they were last seen.
+- **Should a link reach across downloads?** If a pending purchase vanishes in one download and its final entry comes only in a later one, apps get a removal and then an addition with a new id. The same goes if the bank lists both for a while.
+- **Are the limits for linking right for this bank?** Those below, and the filler words in src/merchant.stet, weren't tuned on real statements.
 
 ## Rules that must always hold
 1. If I apply the changes that I'm sent, I have exactly what the bank listed in the latest complete download, however long I've been away.
@@ -13,3 +15,28 @@ SPEC.md is a brief, so these were decided here. The owner should confirm them.
 4. A pending purchase keeps its id when it clearly comes back as a final one. If there's doubt, the two are left separate, and a final entry never turns into another.
 5. However often apps ask, the bank gets no more requests than it allows.
 6. Every request gets one answer, and what I've been told survives a crash.
+
+## Linking
+- A pending purchase is linked only if it's no longer listed, and only to an entry that's new in the same download.
+- A final entry may be dated from 1 day before it to 10 days after. One that's still pending has to have the same date.
+- The amount may differ by up to 30% of the pending one, and never changes sign.
+- One merchant name has to begin the other. Case, accents, punctuation, words with digits and filler such as "POS" or "SQ" are ignored. A word may be abbreviated, as in AMZN, and a name of ten letters or more may be cut off in a word.
+- Each side has to be the other's only candidate. Equal amounts are settled first, and then the rest.
+- Identical purchases are linked one for one if as many arrive as leave, and otherwise not at all.
+- A final entry that the bank corrects is a removal and an addition.
+- If one of several identical entries goes, it's the one with the highest id. Ids are for one card, and aren't used again.
+
+## Downloads
+- The first goes back `--history-days`. Later ones begin `--overlap-days` before the last download or the oldest pending purchase, whichever is earlier. All end tomorrow, by UTC.
+- A request is answered without the bank if the last download began less than `--fresh-for` ago. One that comes during a download shares it.
+- If the last download is dated in the future, the clock was wrong, so the history is downloaded again.
+- A list of n pages takes 2n − 1 requests. If it changes meanwhile, it's read again, up to three times in all.
+- A page is tried up to four times after a 429, a 5xx, a broken connection or 30 seconds with no reply. Any other status but 200, even 404, fails the download.
+- A 429, or a 503 with Retry-After, pauses all cards for the time that it gives, up to a day, or else for one `--per`. Their answers wait too.
+- After a restart, the last period's requests count as if they'd just been made.
+
+## Requests and files
+- A card's name is 1 to 128 ASCII letters, digits, hyphens or underscores. A request with an unknown field is invalid, and blank lines are skipped.
+- An answer has at most one change for each id, with removals first. What came and went since the app's cursor is left out.
+- Cursors never expire, so a card's file keeps every change.
+- One worker uses a folder at a time. A damaged card file is left as it is, and that card is `unavailable`. A damaged requests.json stops the worker from starting, and may be deleted.

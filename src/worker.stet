@@ -1,5 +1,5 @@
 // One task reads requests from standard input, one prints the answers, and each card that has
-// requests gets a task of its own. So a slow card holds up no other, and only one task at a time
+// requests gets a task of its own. So cards are served side by side, and only one task at a time
 // touches a card's file.
 import io
 import json
