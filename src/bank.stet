@@ -54,6 +54,7 @@ fn Bank.page(self, card: Card, days: Days, number: Int) -> Page {
 fn Bank.request(self, card: Card, days: Days, number: Int) -> web.Response? {
   claim before web.Client.send(_, _, _) { Pace.take_turn returned _ }
   claim web.Client.send.calls.size <= 1
+  claim if succeeds and result is some(refusal) and refusal.status == 429 { Pace.pause returned _ }
 
   @pace.take_turn()
   :response(response) = @api.send(

@@ -2,8 +2,8 @@
 // begins on 2027-03-01, which is day 1.
 import json
 import server/scenarios {
-  CommandResult, FakeResponse, PeerRequest, Peers, peer_address, power_loss, read_file, run_command,
-  set_peer, start_command, wait, write_file,
+  CommandResult, FakeResponse, PeerRequest, Peers, move_clock, peer_address, power_loss, read_file,
+  run_command, set_peer, start_command, wait, write_file,
 }
 import ./changes { Change, Id, Removal, Row }
 import ./entry { Entry }
@@ -258,12 +258,21 @@ test "a restart doesn't renew the allowance" {
   })
 }
 
-test "when the bank asks for a pause, every card waits" {
-  (refusal, pause) = each(
-    (FakeResponse { status: 429, headers: [("retry-after", "300")] }, 5m),
-    (FakeResponse { status: 503, headers: [("retry-after", "300")] }, 5m),
+fn pause_for(seconds: Int) -> FakeResponse {
+  FakeResponse { status: 429, headers: [("retry-after", "{seconds}")] }
+}
+
+// Each way that the bank asks for a pause, and how long that is.
+fn pauses() -> List<(FakeResponse, Duration)> {
+  [
+    (pause_for(300), 5m),
+    (FakeResponse { ..pause_for(300), status: 503 }, 5m),
     (FakeResponse { status: 429 }, 1m),
-  )
+  ]
+}
+
+test "when the bank asks for a pause, every card waits" {
+  (refusal, pause) = each(pauses())
   with_bank(() => {
     Peers.refusals = [refusal]
     process = start_command("state")
@@ -273,6 +282,77 @@ test "when the bank asks for a pause, every card waits" {
     process.close_input()
     expect process.wait_for_exit(10m) == 0
     expect pause <= Peers.requests[1] - Peers.requests[0] < pause + 5s
+  })
+}
+
+// Has the bank refuse a worker's request, and kills the worker two seconds later.
+fn kill_after_refusal(refusal: FakeResponse) {
+  Peers.refusals = [refusal]
+  process = start_command("state")
+  process.type_text(requests_for_new_cards(["a"]))
+  wait(2s)
+  process.signal(:kill)
+  expect process.wait_for_exit(1s) is not none and Peers.requests.size == 1
+}
+
+test "a pause outlasts a kill and a power cut, and restarts don't make it longer" {
+  (refusal, pause) = each(pauses())
+  with_bank(() => {
+    kill_after_refusal(refusal)
+    power_loss()
+    wait(20s)
+    expect run_command("state") == CommandResult {}
+    expect run_command("state", input: requests_for_new_cards(["b"])).exit_code == 0
+    expect pause <= Peers.requests[1] - Peers.requests[0] < pause + 5s
+  })
+}
+
+test "a pause that has ended doesn't hold up a restart" {
+  with_bank(() => {
+    kill_after_refusal(pause_for(300))
+    wait(10m)
+    expect run_command("state", input: requests_for_new_cards(["b"])).exit_code == 0
+    expect Peers.requests[1] - Peers.requests[0] < 10m + 5s
+  })
+}
+
+test "after the clock is put back, a pause is served once more, and no longer" {
+  with_bank(() => {
+    kill_after_refusal(pause_for(300))
+    move_clock(-24h)
+    for (card, delay) in [("b", 5m), ("c", 0s)] {
+      began = Clock.now()
+      expect run_command("state", input: requests_for_new_cards([card])).exit_code == 0
+      expect delay <= Clock.now() - began < delay + 5s
+    }
+  })
+}
+
+test "of two pauses that overlap, the one that ends later outlasts a restart" {
+  (first, second) = each((600, 30), (30, 600))
+  with_bank(() => {
+    Peers.refusals = [
+      FakeResponse { ..pause_for(second), delay_ms: 2000 },
+      FakeResponse { ..pause_for(first), delay_ms: 1000 },
+    ]
+    process = start_command("state")
+    process.type_text(requests_for_new_cards(["a", "b"]))
+    wait(5s)
+    process.signal(:kill)
+    expect process.wait_for_exit(1s) is not none and Peers.requests.size == 2
+
+    expect run_command("state", input: requests_for_new_cards(["c"])).exit_code == 0
+    expect 10m <= Peers.requests[2] - Peers.requests[1] < 10m + 5s
+  })
+}
+
+test "a file from before pauses were saved is still read, and its requests count" {
+  with_bank(() => {
+    expect run_command("state") == CommandResult {}
+    began = Clock.now()
+    write_file("state/requests.json", `{"requests":["` + "{began}" + `"]}`)
+    expect run_command("state --requests 1", input: requests_for_new_cards(["a"])).exit_code == 0
+    expect Peers.requests[0] - began >= 1m
   })
 }
 
