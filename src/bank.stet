@@ -50,16 +50,19 @@ fn Bank.page(self, card: Card, days: Days, number: Int) -> Page {
   }
 }
 
-// Returns none if no whole response came.
+// Returns none if no response came, or a page broke off.
 fn Bank.request(self, card: Card, days: Days, number: Int) -> web.Response? {
   claim before web.Client.send(_, _, _) { Pace.take_turn returned _ }
   claim web.Client.send.calls.size <= 1
+  claim before web.Client.send(_, _, call) { call.effect is :once and call.max_redirects == 0 }
   claim if succeeds and result is some(refusal) and refusal.status == 429 { Pace.pause returned _ }
 
   @pace.take_turn()
   :response(response) = @api.send(
     "/cards/{card}/activity?from={days.first}&to={days.last}&page={number}",
-    web.Request {},
+    // Without `:once`, the client would send it again by itself if the connection closed. Without
+    // `truncate_body`, a refusal whose body broke off would lose its Retry-After.
+    web.Request { effect: :once, truncate_body: true },
   ) else return none
 
   asked_for = response.retry_after(Clock.now())
