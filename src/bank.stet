@@ -57,18 +57,21 @@ fn Bank.request(self, card: Card, days: Days, number: Int) -> web.Response? {
   claim before web.Client.send(_, _, call) { call.effect is :once and call.max_redirects == 0 }
   claim if succeeds and result is some(refusal) and refusal.status == 429 { Pace.pause returned _ }
 
-  @pace.take_turn()
-  :response(response) = @api.send(
+  turn = @pace.take_turn()
+  sent = @api.send(
     "/cards/{card}/activity?from={days.first}&to={days.last}&page={number}",
     // Without `:once`, the client would send it again by itself if the connection closed. Without
     // `truncate_body`, a refusal whose body broke off would lose its Retry-After.
     web.Request { effect: :once, truncate_body: true },
-  ) else return none
+  )
+  if sent is :response(response) { @obey(response) }
+  if turn is :late { @pace.count_request() }
+  if take sent is :response(response) { response } else { none }
+}
 
+fn Bank.obey(self, response: web.Response) {
   asked_for = response.retry_after(Clock.now())
   if response.status == 429 or (response.status == 503 and asked_for is not none) {
     @pace.pause(asked_for)
   }
-
-  response
 }

@@ -1,12 +1,13 @@
 import json
 import rate_limit
 import system { FakeDisk, FakeLog }
-import ./pace { Turns }
+import ./pace { Departures, Turns }
 import ./samples { day, posted }
 
 const limit = rate_limit.WindowLimit { n: 100, per: 1s }
 
 with Turns = rate_limit.Limiter.new(limit),
+  Departures = rate_limit.Limiter.new(limit),
   Fs, Disk, FileInfo, FileControl = FakeDisk.new(),
   Log = FakeLog.new()
 

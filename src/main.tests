@@ -2,8 +2,9 @@
 // begins on 2027-03-01, which is day 1.
 import json
 import server/scenarios {
-  CommandResult, FakeResponse, PeerRequest, Peers, move_clock, peer_address, power_loss, read_file,
-  run_command, set_peer, start_command, wait, write_file,
+  CommandResult, FakeResponse, PeerRequest, Peers, HostProcess, becomes_true, set_disk_fault,
+  move_clock, peer_address, power_loss, read_file, run_command, set_peer, start_command, wait,
+  write_file,
 }
 import ./changes { Change, Id, Removal, Row }
 import ./entry { Entry }
@@ -245,6 +246,37 @@ test "pages, second readings and retries of all cards share one allowance" {
     ]))
     expect answered(run.stdout).size == 5
     expect Peers.requests.size == 5 * 5 + 3 and busiest_minute() == 6
+  })
+}
+
+// Starts a worker whose disk is slow until its first request has reached the bank.
+fn start_on_slow_disk() -> HostProcess {
+  process = start_command("state --requests 1")
+  wait(1s)
+  set_disk_fault(:slow(15s))
+  process.type_text(requests_for_new_cards(["a"]))
+  expect becomes_true(5m, () => Peers.requests.size == 1)
+  set_disk_fault(:ok)
+  process
+}
+
+test "a request that a slow disk held up doesn't bunch with the next one" {
+  with_bank(() => {
+    process = start_on_slow_disk()
+    process.close_input()
+    expect process.wait_for_exit(10m) == 0 and busiest_minute() == 1
+  })
+}
+
+test "after a restart, a request that a slow disk held up counts from when it was sent" {
+  with_bank(() => {
+    process = start_on_slow_disk()
+    wait(40s)
+    process.signal(:kill)
+    expect process.wait_for_exit(1s) is not none and Peers.requests.size == 1
+
+    expect run_command("state --requests 1", input: requests_for_new_cards(["b"])).exit_code == 0
+    expect busiest_minute() == 1
   })
 }
 

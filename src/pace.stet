@@ -6,7 +6,10 @@ import json { Json }
 import rate_limit { WindowLimit }
 import ./store { StoreError }
 
+// A request waits for the allowance before it's saved, and again as it leaves. The second wait is
+// usually over at once, but without it, requests that a slow save held up would bunch together.
 pub shared port Turns = rate_limit.Limiter
+pub shared port Departures = rate_limit.Limiter
 
 pub data Pace { limit: WindowLimit, file: Path }
 
@@ -75,7 +78,7 @@ pub fn Pace.resume(self) {
   for _ in recent.requests.last_items(@limit.n) { rate_limit.wait_for_turn(Turns) }
 
   pause = recent.pause else return
-  Turns.pause(pause.until - now)
+  hold_back(pause.until - now)
 
   // A pause from the future is saved with its new times, or each restart would begin it again.
   if saved.pause != pause {
@@ -83,12 +86,30 @@ pub fn Pace.resume(self) {
   }
 }
 
-// Waits until one more request is allowed, and counts it.
-pub fn Pace.take_turn(self) {
-  claim if succeeds { rate_limit.wait_for_turn returned _ and Pace.save returned _ }
+// `late` means that the request leaves well after the time that was saved for it.
+pub type Turn = on_time | late
+
+// Waits until one more request is allowed, and counts it. After a late turn, call `count_request`
+// once the request is over, so that a restart doesn't forget it too soon.
+pub fn Pace.take_turn(self) -> Turn {
+  claim if succeeds { Pace.count_request returned _ }
+  claim after Pace.count_request(_) returned _ { wait_to_leave called }
 
   rate_limit.wait_for_turn(Turns)
-  @save((edit recent, now) => recent.requests.push(now))
+  began = Clock.monotonic()
+  @count_request()
+  wait_to_leave()
+  if Clock.monotonic() - began > margin { :late } else { :on_time }
+}
+
+fn wait_to_leave() { rate_limit.wait_for_turn(Departures) }
+
+// Saves that there's a request now.
+pub fn Pace.count_request(self) { @save((edit recent, now) => recent.requests.push(now)) }
+
+fn hold_back(length: Duration) {
+  Turns.pause(length)
+  Departures.pause(length)
 }
 
 // Holds back every download. If the bank didn't say for how long, it's for a whole period.
@@ -96,7 +117,7 @@ pub fn Pace.pause(self, asked_for: Duration?) {
   claim if succeeds { Pace.save returned _ }
 
   length = asked_for else @limit.per
-  Turns.pause(length)
+  hold_back(length)
 
   // It's saved even if the worker is stopping, since the next one has to wait too.
   as_cleanup(() => @save((edit recent, now) => {

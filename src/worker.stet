@@ -10,7 +10,7 @@ import tasks
 import ./bank { Bank, Incomplete }
 import ./feed { Card, Feed }
 import ./messages { Answer, BadLine, Request }
-import ./pace { Turns }
+import ./pace { Departures, Turns }
 import ./schedule { Schedule }
 import ./store { Store, StoreError }
 import ./waiting { Waiting }
@@ -36,6 +36,7 @@ pub fn Worker.run(self) -> Bool {
   with Requests = Waiting(),
       Downloads = semaphore.Semaphore.new(@max_downloads),
       Turns = rate_limit.Limiter.new(@bank.pace.limit),
+      Departures = rate_limit.Limiter.new(@bank.pace.limit),
       Answers = queue.Queue<Answer>.new(64) {
     @bank.pace.resume()
     (all_current, _) = tasks.all(
