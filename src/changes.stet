@@ -50,6 +50,106 @@ spec fn is_news(change: Change, before: Statement) -> Bool {
   }
 }
 
+pub spec fn mentions(changes: [Change], id: Id) -> Bool {
+  any change in changes { change.id() == id }
+}
+
+// Whether a change may come next in a log. An id is added only once, and only a pending purchase
+// is changed.
+pub spec fn may_follow(log: [Change], change: Change) -> Bool {
+  match change {
+    :added(row) => not mentions(log, row.id)
+    :changed(row) => after_applying(log, row.id, none) is some(held) and held.status is :pending
+    :removed(removal) => after_applying(log, removal.id, none) is not none
+  }
+}
+
+pub spec fn is_lawful(log: [Change]) -> Bool {
+  last = log.last() else return true
+  is_lawful(log[..log.size - 1]) and may_follow(log[..log.size - 1], last)
+}
+
+pub proof fn unmentioned_is_left_alone(changes: [Change], id: Id, held: Entry?) {
+  claim mentions(changes, id) or after_applying(changes, id, held) == held
+
+  if not changes.is_empty() {
+    unmentioned_is_left_alone(changes[..changes.size - 1], id, held)
+  }
+}
+
+// Changes to different ids don't get in each other's way.
+pub proof fn stays_lawful(log: [Change], news: [Change]) {
+  require is_lawful(log), has_one_for_each_id(news)
+  require every change in news { may_follow(log, change) }
+  claim is_lawful(log + news)
+
+  if news.last() is some(last) {
+    earlier = news[..news.size - 1]
+    stays_lawful(log, earlier)
+    applying_in_two_parts(log, earlier, last.id(), none)
+    unmentioned_is_left_alone(earlier, last.id(), after_applying(log, last.id(), none))
+    prove not mentions(earlier, last.id())
+    prove may_follow(log + earlier, last)
+  }
+}
+
+// From any point in a lawful log, a removed id stays removed, and a final entry stays as it is
+// until it's removed.
+pub proof fn settled_stays_settled(log: [Change], position: Size, id: Id) {
+  require is_lawful(log), position <= log.size
+  claim match after_applying(log[..position], id, none) {
+    none => not mentions(log[..position], id) or after_applying(log, id, none) is none
+    some(seen) => seen.status is :pending or (after_applying(log, id, none) else seen) == seen
+  }
+
+  unmentioned_is_left_alone(log[..position], id, none)
+  if position < log.size { settled_stays_settled(log[..log.size - 1], position, id) }
+}
+
+// Returns the statement that a log builds from nothing, or none if the log isn't lawful.
+pub fn replay_if_lawful(log: [Change]) -> Statement? {
+  claim (result is not none) == is_lawful(log)
+  claim if result is some(statement) {
+    every id: Id { statement.get(id) == after_applying(log, id, none) }
+  }
+
+  var statement = Statement(), retired = Set<Id>()
+  for at, change in log {
+    invariant is_lawful(log[..at])
+    invariant every id: Id { statement.get(id) == after_applying(log[..at], id, none) }
+    invariant every id: Id {
+      mentions(log[..at], id) == (statement.has(id) or retired.has(id))
+    }
+
+    proof lawful_from_the_start(log, at + 1)
+    match change {
+      :added(row) => if retired.has(row.id) or statement.put(row.id, row.entry) is not none {
+        return none
+      }
+      :changed(row) => if (try statement.put(row.id, row.entry)).status is :posted { return none }
+      :removed(removal) => {
+        _ = try statement.swap_remove(removal.id)
+        retired.add(removal.id)
+      }
+    }
+  }
+
+  statement
+}
+
+proof fn lawful_from_the_start(log: [Change], size: Size) {
+  require size <= log.size
+  claim if is_lawful(log) { is_lawful(log[..size]) }
+
+  if size < log.size { lawful_from_the_start(log[..log.size - 1], size) }
+}
+
+pub spec fn has_one_for_each_id(changes: [Change]) -> Bool {
+  every later in 0..changes.size {
+    every earlier in 0..later { changes[earlier].id() != changes[later].id() }
+  }
+}
+
 // Returns the statement that these changes build from nothing.
 pub fn replay(changes: [Change]) -> Statement {
   claim every id: Id { result.get(id) == after_applying(changes, id, none) }
@@ -70,6 +170,12 @@ pub fn replay(changes: [Change]) -> Statement {
 pub fn between(before: Statement, after: Statement) -> List<Change> {
   claim every id: Id { after_applying(result, id, before.get(id)) == after.get(id) }
   claim every change in result { is_news(change, before) }
+  claim every change in result { before.has(change.id()) or after.has(change.id()) }
+  claim every change in result {
+    if change is :changed(row) { after.get(row.id) == row.entry }
+  }
+
+  claim has_one_for_each_id(result)
 
   var changes = List<Change>()
   for gone, _ in before {
@@ -77,6 +183,9 @@ pub fn between(before: Statement, after: Statement) -> List<Change> {
       after_applying(changes, id, before.get(id))
         == if _rest.has(id) or after.has(id) { before.get(id) } else { none }
     }
+
+    invariant has_one_for_each_id(changes)
+    invariant every change in changes { not _rest.has(change.id()) and not after.has(change.id()) }
 
     if not after.has(gone) { changes.push(:removed(Removal { id: gone })) }
   }
@@ -87,6 +196,9 @@ pub fn between(before: Statement, after: Statement) -> List<Change> {
       after_applying(changes, id, before.get(id))
         == if _rest.has(id) { before.get(id) } else { after.get(id) }
     }
+
+    invariant has_one_for_each_id(changes)
+    invariant every change in changes { not _rest.has(change.id()) }
 
     match before.get(listed) {
       none => changes.push(:added(Row { id: listed, entry }))

@@ -30,13 +30,20 @@ pub type Feed { pub readonly history: History, pub readonly statement: Statement
   // The statement is what an app has once it has applied the whole log.
   claim every id: Id { @statement.get(id) == after_applying(@history.log, id, none) }
   claim every id, _ in @statement { id < @history.next_id }
+  // No id is used again, even after its entry was removed, and no final entry is changed.
+  claim changes.is_lawful(@history.log)
+  claim every change in @history.log { change.id() < @history.next_id }
 
 pub fn Feed.new(card: Card) -> Feed { Feed { history: History { card }, statement: Map() } }
 
 // Returns none if the history contradicts itself.
 pub fn Feed.restore(take history: History) -> Feed? {
-  statement = changes.replay(history.log)
-  if statement.any((id, _) => id >= history.next_id) { return none }
+  statement = try changes.replay_if_lawful(history.log)
+  if history.log.any(change => change.id() >= history.next_id) { return none }
+  prove every id, _ in statement { id < history.next_id } by {
+    changes.unmentioned_is_left_alone(history.log, id, none)
+  }
+
   if not history.log.is_empty() and not history.checksums.has(history.log.size) { return none }
   Feed { history, statement }
 }
@@ -79,6 +86,9 @@ pub fn Feed.record(edit self, download: Download, began: Moment) {
     changes.applying_in_two_parts(@history.log, news, id, none)
   }
 
+  prove every change in news { changes.may_follow(@history.log, change) }
+  proof changes.stays_lawful(@history.log, news)
+
   @statement = after
   @history.as_of = began
   @history.next_id = next_id
@@ -118,6 +128,15 @@ pub fn Feed.changes_since(self, position: Size) -> List<Change> {
       == @statement.get(id)
   }
 
+  // However long the app was away, only a pending purchase is changed, and no id comes back.
+  claim every change in result { changes.may_follow(@history.log[..position], change) }
+  claim changes.has_one_for_each_id(result)
+
   if position == @history.log.size { return [] }
-  changes.between(changes.replay(@history.log[..position]), @statement)
+  news = changes.between(changes.replay(@history.log[..position]), @statement)
+  prove every change in news { changes.may_follow(@history.log[..position], change) } by {
+    changes.settled_stays_settled(@history.log, position, change.id())
+  }
+
+  news
 }

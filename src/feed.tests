@@ -51,6 +51,32 @@ test "a history that contradicts itself isn't restored" {
   expect Feed.restore(History { ..feed.history, checksums: Map() }) is none
 }
 
+test "a history isn't restored if it would give a removed entry's id to another" {
+  var feed = Feed("visa")
+  feed.see([posted(5, 450, "Cafe")])
+  feed.see([])
+  expect Feed.restore(feed.history) is not none
+  expect Feed.restore(History { ..feed.history, next_id: 1 }) is none
+}
+
+fn restores(take log: List<Change>) -> Bool {
+  checksums: Map<Size, Text> = Map.of_pairs([(log.size, "00")])
+  Feed.restore(History { card: "visa", log, next_id: 2, checksums }) is not none
+}
+
+test "a log isn't restored if it uses an id again, or changes a final entry" {
+  (hold, final) =
+    (Row { id: 1, entry: pending(5, 450, "CAFE") }, Row { id: 1, entry: posted(5, 450, "Cafe") })
+  removed = Change.removed(Removal { id: 1 })
+  expect restores([:added(hold), :changed(final), removed])
+
+  expect not restores([:added(final), removed, :added(hold)])
+  expect not restores([:added(final), :added(hold)])
+  expect not restores([:added(final), :changed(hold)])
+  expect not restores([:added(hold), removed, :changed(final)])
+  expect not restores([removed])
+}
+
 type Small = Int where 0 <= it <= 2
 data Sketch { on: Small, tip: Small, is_pending: Bool }
 
