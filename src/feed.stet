@@ -33,11 +33,15 @@ pub type Feed { pub readonly history: History, pub readonly statement: Statement
   // No id is used again, even after its entry was removed, and no final entry is changed.
   claim changes.is_lawful(@history.log)
   claim every change in @history.log { change.id() < @history.next_id }
+  // There's always a cursor for the end of the log.
+  claim @history.log.is_empty() or @history.checksums.has(@history.log.size)
 
 pub fn Feed.new(card: Card) -> Feed { Feed { history: History { card }, statement: Map() } }
 
 // Returns none if the history contradicts itself.
 pub fn Feed.restore(take history: History) -> Feed? {
+  claim if result is some(restored) { identical(restored.history, history) }
+
   statement = try changes.replay_if_lawful(history.log)
   if history.log.any(change => change.id() >= history.next_id) { return none }
   prove every id, _ in statement { id < history.next_id } by {
@@ -47,6 +51,9 @@ pub fn Feed.restore(take history: History) -> Feed? {
   if not history.log.is_empty() and not history.checksums.has(history.log.size) { return none }
   Feed { history, statement }
 }
+
+// No real feed's history is refused.
+pub proof fn is_restorable(feed: Feed) { claim Feed.restore(feed.history) is not none }
 
 // Adds whatever the download shows to have changed.
 pub fn Feed.record(edit self, download: Download, began: Moment) {
@@ -76,6 +83,13 @@ pub fn Feed.record(edit self, download: Download, began: Moment) {
   claim @history.log.size >= old @history.log.size
     and @history.log[..old @history.log.size] == old @history.log
 
+  // Every cursor that was given out still stands for the same place.
+  claim every given: Text {
+    if (old self).position_of(given) is some(position) { @position_of(given) == position }
+  }
+
+  claim @history.card == old @history.card and @history.as_of == began
+
   cursor = @cursor()
   var next_id = @history.next_id
   after = reconcile.updated(@statement, download, edit next_id)
@@ -104,6 +118,8 @@ pub const start = "0"
 
 // The cursor of an app that has applied every change so far.
 pub fn Feed.cursor(self) -> Text {
+  claim @position_of(result) == @history.log.size
+
   @cursor_at(@history.log.size) else panic("each download that changes the log adds a checksum")
 }
 

@@ -45,10 +45,39 @@ pub fn answer(request: Request, source: Feed, problem: Text?) -> Answer {
     result is :unknown_cursor(_)
   }
 
+  // The answer says which cursor its changes follow, and its own leads to where they end.
+  claim if result is :current(update) | :stale(update) {
+    update.after == request.cursor and source.position_of(update.cursor) == source.history.log.size
+  }
+
+  // However long the app was away, none of its final entries turns into another.
+  claim if source.position_of(request.cursor) is some(position) {
+    result is :current(update) | :stale(update) and every id: Id {
+      if after_applying(source.history.log[..position], id, none) is some(held) {
+        held.status is :pending or (after_applying(update.changes, id, held) else held) == held
+      }
+    }
+  }
+
+  claim if result is :current(update) | :stale(update) {
+    update.app == request.app
+      and update.card == request.card
+      and update.as_of == source.history.as_of
+  }
+
   claim if result is :current(_) { problem is none }
+  claim if result is :stale(update) { problem is not none and update.problem == problem }
 
   position = source.position_of(request.cursor)
     else return :unknown_cursor(request.refusal("this card's feed never gave out that cursor"))
+  prove every id: Id {
+    if after_applying(source.history.log[..position], id, none) is some(held) {
+      held.status is :pending or (source.statement.get(id) else held) == held
+    }
+  } by {
+    changes.settled_stays_settled(source.history.log, position, id)
+  }
+
   update = Update {
     app: request.app,
     card: request.card,
