@@ -20,6 +20,26 @@ pub fn Bank.new(take api: web.Client, take pace: Pace) -> Bank {
 
 // Starts again from the first page if the list changes while it's being read.
 pub fn Bank.download(self, card: Card, days: Days) -> Download {
+  // The bank is only asked about this card and these days.
+  claim before web.Client.send(_, path, _) {
+    any number: Int { path == address(card, days, number) }
+  }
+
+  claim before Bank.request(_, asked_card, asked_days, _) {
+    asked_card == card and asked_days == days
+  }
+
+  // The result is one whole reading of the list, whose pages all came from the bank.
+  claim if succeeds {
+    result.days == days and last pages.download(_, _) returned whole and identical(whole, result)
+  }
+
+  claim if succeeds {
+    every at, kept in result.pages {
+      any Bank.page(_, _, _, number) returned page { number == at + 1 and page == kept }
+    }
+  }
+
   var retries = backoff.Backoff.new(max_attempts: tries_per_download, first_delay: 1s)
   loop {
     return pages.download(days, number => @page(card, days, number)) catch Flaw(flaw) {
@@ -31,6 +51,17 @@ pub fn Bank.download(self, card: Card, days: Days) -> Download {
 
 // A page that fails is asked for again by itself, since requests are too few to waste.
 fn Bank.page(self, card: Card, days: Days, number: Int) -> Page {
+  claim before Bank.request(_, _, _, asked) { asked == number }
+
+  // A page is what the bank's latest response said, and that was a whole one with status 200.
+  claim if succeeds {
+    last Bank.request returned some(response)
+      and response.status == 200
+      and not response.truncated
+      and response.parse_json<Page>() returns page
+      and page == result
+  }
+
   var retries = backoff.Backoff.new(max_attempts: tries_per_page, first_delay: 1s)
   loop {
     response = @request(card, days, number) else {
@@ -54,12 +85,17 @@ fn Bank.page(self, card: Card, days: Days, number: Int) -> Page {
 fn Bank.request(self, card: Card, days: Days, number: Int) -> web.Response? {
   claim before web.Client.send(_, _, _) { Pace.take_turn returned _ }
   claim web.Client.send.calls.size <= 1
+  claim before web.Client.send(_, path, _) { path == address(card, days, number) }
+  claim if succeeds and result is some(given) {
+    last web.Client.send returned :response(came) and identical(came, given)
+  }
+
   claim before web.Client.send(_, _, call) { call.effect is :once and call.max_redirects == 0 }
   claim if succeeds and result is some(refusal) and refusal.status == 429 { Pace.pause returned _ }
 
   turn = @pace.take_turn()
   sent = @api.send(
-    "/cards/{card}/activity?from={days.first}&to={days.last}&page={number}",
+    address(card, days, number),
     // Without `:once`, the client would send it again by itself if the connection closed. Without
     // `truncate_body`, a refusal whose body broke off would lose its Retry-After.
     web.Request { effect: :once, truncate_body: true },
@@ -67,6 +103,10 @@ fn Bank.request(self, card: Card, days: Days, number: Int) -> web.Response? {
   if sent is :response(response) { @obey(response) }
   if turn is :late { @pace.count_request() }
   if take sent is :response(response) { response } else { none }
+}
+
+fn address(card: Card, days: Days, number: Int) -> Url {
+  "/cards/{card}/activity?from={days.first}&to={days.last}&page={number}"
 }
 
 fn Bank.obey(self, response: web.Response) {

@@ -29,6 +29,11 @@ fn download_from(take replies: List<web.SendResult>) -> (Text, Int) {
   (outcome, http.sent.size)
 }
 
+test "an address has the card, both days and the page" {
+  expect Str(address("visa", Days { first: day(1), last: day(31) }, 2))
+    == "/cards/visa/activity?from=2027-03-01&to=2027-03-31&page=2"
+}
+
 test "a page that fails is asked for again, without the pages before it" {
   trouble = each(web.reply(500), web.reply(429), web.SendResult.timed_out)
   expect download_from([page_of(2, 1), trouble, page_of(2, 2), page_of(2, 1)]) == ("[1, 2]", 4)
