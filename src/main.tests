@@ -134,6 +134,21 @@ test "a feed follows a card from one day to another" {
   })
 }
 
+test "a hold that posts long after the overlap has passed it is still replaced" {
+  with_bank(() => {
+    var app = App {}
+    Peers.cards["visa"] = [pending(1, 30_000, "HOTEL")]
+    for _ in 0..2 {
+      _ = app.refresh()
+      wait(24h * 30)
+    }
+
+    final = posted(3, 31_000, "Hotel")
+    Peers.cards["visa"] = [final]
+    expect app.refresh() == [:changed(Row { id: 1, entry: final })]
+  })
+}
+
 test "a recent download answers without the bank, even in another run" {
   with_bank(() => {
     var first = App {}, second = App { name: "ledgerly" }
@@ -509,7 +524,12 @@ test "a bad line gets its own answer, and the others are still served" {
 }
 
 test "a damaged or misplaced file is reported, and left as it is" {
-  contents = each("", `{"card":"visa","log":[`, `{"card":"amex"}`)
+  contents = each(
+    "",
+    `{"card":"visa","log":[`,
+    `{"card":"amex"}`,
+    `{"card":"visa","log":[{"type":"removed","id":1}],"next_id":2,"checksums":{"1":"00"}}`,
+  )
   with_bank(() => {
     Peers.cards["visa"] = monday()
     expect run_command("state") == CommandResult {}

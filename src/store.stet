@@ -24,6 +24,17 @@ fn Store.file(self, card: Card) -> Path { "{@folder}/cards/{card}.json" }
 
 // A damaged file is never taken for an empty feed, since the next save would erase it.
 pub fn Store.load(self, card: Card) -> Feed fails StoreError {
+  claim if succeeds { result.history.card == card }
+
+  // It's what the card's file says, and is only new if there's no such file.
+  claim before io.read(path, _) { path == @file(card) }
+  claim if succeeds {
+    (io.read failed io.Error { reason: :missing, .. } and result.history.log.is_empty())
+      or (io.sync_parent returned _ and any io.read(_, _) returned saved {
+        json.decode_saved<History>(saved) returns history and identical(history, result.history)
+      })
+  }
+
   saved = io.read(@file(card)) catch e {
     if e.reason is :missing { return Feed(card) }
     fail StoreError { message: "{e}" }
@@ -45,6 +56,12 @@ pub fn Store.load(self, card: Card) -> Feed fails StoreError {
 }
 
 pub fn Store.save(self, updated: Feed) fails StoreError {
+  claim if succeeds {
+    any io.save_private(path, saved) returned _ {
+      path == @file(updated.history.card) and json.spells(saved, updated.history)
+    }
+  }
+
   io.save_private(@file(updated.history.card), json.encode(updated.history)) catch e {
     fail StoreError { message: "{e}" }
   }

@@ -8,9 +8,12 @@ import rate_limit
 import semaphore
 import tasks
 import ./bank { Bank, Incomplete }
+import ./entry { Entry }
 import ./feed { Card, Feed }
 import ./messages { Answer, BadLine, Request }
 import ./pace { Departures, Turns }
+import ./pages { Days, Download }
+import ./reconcile
 import ./schedule { Schedule }
 import ./store { Store, StoreError }
 import ./waiting { Waiting }
@@ -81,6 +84,16 @@ fn print_answers() -> Bool {
 // Requests that come during a refresh share it. The card is released only after its answers are
 // queued, so that a later answer can't overtake them.
 fn Worker.serve(self, card: Card) {
+  claim before Outcome.answer(outcome, _) {
+    last Worker.refresh(_, refreshed) returned latest
+      and refreshed == card
+      and identical(latest, outcome)
+  }
+
+  claim before send(answer) {
+    last Outcome.answer returned given and identical(given, answer)
+  }
+
   loop {
     outcome = @refresh(card)
     for request in Requests.collect(card) { send(outcome.answer(request)) }
@@ -92,6 +105,12 @@ fn Worker.serve(self, card: Card) {
 type Outcome = current(Feed) | stale(Feed, problem: Text) | unavailable
 
 fn Outcome.answer(self, request: Request) -> Answer {
+  claim match self {
+    :current(source) => result == messages.answer(request, source, none)
+    :stale(source, problem) => result == messages.answer(request, source, problem)
+    :unavailable => result is :unavailable(_)
+  }
+
   match self {
     :current(source) => messages.answer(request, source, none)
     :stale(source, problem) => messages.answer(request, source, problem)
@@ -101,6 +120,8 @@ fn Outcome.answer(self, request: Request) -> Answer {
 
 // Even a panic gives an outcome, or the card's requests would wait forever.
 fn Worker.refresh(self, card: Card) -> Outcome {
+  claim if succeeds and result is :current(source) | :stale(source, _) { is_on_disk(source, card) }
+
   tasks.isolated(() => @bring_up_to_date(card)) catch e {
     match e {
       tasks.CancelReason(_) => fail NoAnswer {}
@@ -112,7 +133,16 @@ fn Worker.refresh(self, card: Card) -> Outcome {
   }
 }
 
+// Whether this is the card's feed just as it was loaded from its file, or saved there.
+spec fn is_on_disk(source: Feed, card: Card) -> Bool {
+  source.history.card == card
+    and ((any Store.load(_, _) returned loaded { identical(loaded, source) })
+      or (any Store.save(_, saved) returned _ { identical(saved, source) }))
+}
+
 fn Worker.bring_up_to_date(self, card: Card) -> Outcome {
+  claim if succeeds and result is :current(source) | :stale(source, _) { is_on_disk(source, card) }
+
   // The feed is loaded again after the wait, so that a long line of cards holds no memory.
   if @fresh_feed(card) is some(source) { return :current(source) }
   semaphore.with_permit(Downloads, () => @download(card))
@@ -123,13 +153,55 @@ fn Worker.fresh_feed(self, card: Card) -> Feed? {
   if @schedule.is_fresh(source, Clock.now()) { source } else { none }
 }
 
+spec fn reaches_every_pending(days: Days, source: Feed) -> Bool {
+  every _, entry in source.statement { entry.status is :posted or days.first <= entry.date }
+}
+
+spec fn reproduces(source: Feed, whole: Download) -> Bool {
+  every entry: Entry {
+    if whole.days.first <= entry.date <= whole.days.last {
+      reconcile.copies(source.statement, entry) == whole.entries.count(each => each == entry)
+    }
+  }
+}
+
 fn Worker.download(self, card: Card) -> Outcome {
+  // The bank is asked about this card, from early enough for each purchase that its feed has as
+  // pending. Those are also the days that are recorded, and in that feed.
+  claim before Store.load(_, loaded) { loaded == card }
+  claim before Bank.download(_, asked, days) {
+    asked == card and last Store.load returned seen and reaches_every_pending(days, seen)
+  }
+
+  claim before Feed.record(seen, recorded, _) {
+    last Store.load returned loaded
+      and identical(loaded, seen)
+      and reaches_every_pending(recorded.days, seen)
+  }
+
   // Nothing is recorded or saved unless the download was complete.
   claim before Feed.record(_, recorded, _) {
     last Bank.download returned whole and identical(whole, recorded)
   }
 
-  claim before Store.save(_, _) { Bank.download returned _ }
+  claim before Store.save(_, saved) {
+    saved.history.card == card and last Bank.download returned whole and reproduces(saved, whole)
+  }
+
+  claim Feed.record.calls.size <= 1
+
+  // Apps are answered from the very feed that was saved. If the download failed, they're answered
+  // from the one that was loaded, and nothing is saved.
+  claim if succeeds {
+    match result {
+      :current(source) => last Store.save(_, saved) returned _ and identical(saved, source)
+      :stale(source, _) => Bank.download failed _
+        and Store.save never called
+        and last Store.load returned loaded
+        and identical(loaded, source)
+      :unavailable => false
+    }
+  }
 
   // No app hears of a change that hasn't been saved.
   claim if succeeds {
