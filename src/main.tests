@@ -24,6 +24,7 @@ shared type FakeBank {
   // After this many requests in all, the visa card's list changes to this.
   upcoming: (Int, List<Entry>)? = none,
   requests: List<Moment> = [],
+  pauses: List<Moment> = [],  // When it answered 429.
 }
 
 const page_size = 2
@@ -33,7 +34,11 @@ FakeBank is Peers {
     if @upcoming is some((after, listed)) and @requests.size == after { @cards["visa"] = listed }
     @requests.push(request.at)
     expect request.header("authorization") == "Bearer placeholder-token"
-    if @refusals.pop() is some(refusal) { return refusal }
+    if @refusals.pop() is some(refusal) {
+      if refusal.status == 429 { @pauses.push(request.at) }
+      return refusal
+    }
+
     ["GET", "cards", card, "activity"] = request.route else panic("the bank has one route")
     all = @cards.get(card) else return FakeResponse { status: 404 }
     number = request.query["page"].to_int() else panic("a page is a number")
@@ -488,6 +493,140 @@ test "with an unreliable bank, every request is answered once" {
     }
 
     expect answered_cards.sorted().join("") == "aaabbc"
+  })
+}
+
+// ## Any story
+
+type CardName = visa | amex
+
+type Step =
+  | ask(CardName)
+  | buy(CardName)
+  | settle(CardName)
+  | refuse(is_pause: Bool)
+  | idle(minutes: Minutes)
+  | restart(cuts_power: Bool)
+
+type Minutes = Int where 0 <= it <= 3
+type Steps = List<Step> where it.size <= 12
+
+const busy_worker = "state --requests 5 --fresh-for 0s"
+
+// Two apps on each card, which always ask together, and a worker that's started again and again.
+type Story {
+  process: HostProcess,
+  apps: List<App>,
+  // Each list that the bank has had for a card. None comes back, so every change can be noticed.
+  versions: Map<Text, List<List<Entry>>> = Map(),
+  // The apps that this process has yet to answer, oldest first.
+  owed: List<Size> = [],
+  lines_read: Size = 0,
+}
+
+fn Story.list(edit self, card: Str, take listed: List<Entry>) {
+  @versions.get_or_insert(card, []).push(listed)
+  Peers.cards[card] = listed
+}
+
+fn Story.ask(edit self, card: Str) {
+  for at, app in @apps {
+    if app.card != card { continue }
+    @process.type_text(app.request())
+    @owed.push(at)
+  }
+}
+
+// Each answer has to be for its card's oldest request, and leave the app with a whole list.
+fn Story.read_answers(edit self) {
+  answers = answers_in(@process.stdout())
+  for answer in answers[@lines_read..] {
+    (:current(update) | :stale(update)) = answer else panic("no update: {@process.stdout()}")
+    oldest = @owed.find_where(at => @apps[at].card == update.card) else panic("nobody asked")
+    edit app = @apps[@owed.remove(oldest)]
+    expect app.name == update.app
+    if update.after != app.cursor { continue }
+
+    app.apply(update)
+    expect if update.as_of is none {
+      app.held.is_empty()
+    } else {
+      @versions[app.card].any(listed => app.holds(listed))
+    }
+  }
+
+  @lines_read = answers.size
+}
+
+fn Story.restart(edit self, cuts_power: Bool) {
+  // No worker could keep a pause that it hadn't had the time to save.
+  while Peers.pauses.last() is some(at) and Clock.now() - at < 1s { wait(1s) }
+
+  @process.signal(:kill)
+  expect @process.wait_for_exit(1s) is not none
+  @read_answers()
+  if cuts_power { power_loss() }
+  self = Story { process: start_command(busy_worker), apps: @apps, versions: @versions }
+}
+
+// Lets the worker finish, which has to answer all that it was asked.
+fn Story.finish(edit self) {
+  @process.close_input()
+  expect @process.wait_for_exit(5h) is some(0 | 1)
+  @read_answers()
+  expect @owed.is_empty()
+}
+
+fn Story.take_step(edit self, step: Step) {
+  match step {
+    :ask(card) => @ask(card.name)
+    :buy(card) => @list(card.name, [pending(1, 450, "CAFE")] + Peers.cards[card.name])
+    :settle(card) => {
+      var listed = copy Peers.cards[card.name]
+      if listed.find_where(entry => entry.status is :pending) is some(at) {
+        listed[at] = posted(2, 500, "Cafe Roma")
+        @list(card.name, listed)
+      }
+    }
+    :refuse(is_pause) =>
+      Peers.refusals.push(if is_pause { pause_for(150) } else { FakeResponse { status: 404 } })
+    :idle(minutes) => wait(1m * minutes)
+    :restart(cuts_power) => @restart(cuts_power)
+  }
+
+  wait(2s)
+  @read_answers()
+}
+
+test "whatever apps, the bank and the operator do, the rules hold" (steps: Steps) {
+  set_time_limit(120s)
+  with_bank(() => {
+    var story = Story { process: start_command(busy_worker), apps: [] }
+    for card in CardName.all {
+      story.list(card.name, [pending(1, 450, "CAFE")] + List.filled(2, posted(0, 900, "Books")))
+      for name in ["penny", "ledgerly"] { story.apps.push(App { name, card: card.name }) }
+    }
+
+    // The cards' first downloads need more than one minute's allowance, so they're still going on.
+    for card in CardName.all { story.take_step(:ask(card)) }
+    for step in steps { story.take_step(step) }
+    story.finish()
+
+    // Once the bank is steady, one more request brings each app up to date.
+    Peers.refusals = []
+    story = Story {
+      process: start_command(busy_worker),
+      apps: story.apps,
+      versions: story.versions,
+    }
+
+    for card in CardName.all { story.ask(card.name) }
+    story.finish()
+    expect story.apps.all(app => app.holds(Peers.cards[app.card]))
+
+    // A request that was already on its way can't be held back.
+    expect busiest_minute() <= 5
+    expect Peers.pauses.all(at => not Peers.requests.any(later => at + 1s < later < at + 150s))
   })
 }
 

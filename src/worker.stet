@@ -23,9 +23,26 @@ pub data Worker { bank: Bank, store: Store, schedule: Schedule, max_downloads: S
 // Standard output can't be written, so answers are being lost.
 pub data OutputLost { cause: io.Error }
 
-shared port Requests = Waiting { add, collect, release }
 shared port Downloads = semaphore.Semaphore
 shared port Answers = queue.Queue<Answer> { handle }
+
+// This is written out because a port that's made from a type doesn't get its methods' claims.
+port Requests {
+  add(take request: Request) -> Bool
+
+  collect(card: Card) -> List<Request>
+    claim every request in result { request.card == card }
+
+  release(card: Card) -> Bool
+}
+
+shared type SharedRequests { waiting: Waiting }
+
+SharedRequests is Requests {
+  fn add(edit self, take request: Request) -> Bool { @waiting.add(request) }
+  fn collect(edit self, card: Card) -> List<Request> { @waiting.collect(card) }
+  fn release(edit self, card: Card) -> Bool { @waiting.release(card) }
+}
 
 fn answers(take step: queue.Request<Answer>) -> queue.Response<Answer> { Answers.handle(step) }
 
@@ -36,7 +53,7 @@ fn send(take answer: Answer) {
 
 // Returns, once the input has ended and all of it is answered, whether every answer was current.
 pub fn Worker.run(self) -> Bool {
-  with Requests = Waiting(),
+  with Requests = SharedRequests { waiting: Waiting() },
       Downloads = semaphore.Semaphore.new(@max_downloads),
       Turns = rate_limit.Limiter.new(@bank.pace.limit),
       Departures = rate_limit.Limiter.new(@bank.pace.limit),
@@ -90,8 +107,16 @@ fn Worker.serve(self, card: Card) {
       and identical(latest, outcome)
   }
 
+  claim before Outcome.answer(_, request) { request.card == card }
   claim before send(answer) {
     last Outcome.answer returned given and identical(given, answer)
+  }
+
+  // It sends as many answers as it collects requests, and goes on until the card is released.
+  claim if succeeds {
+    send.calls.size == Requests.collect.calls.sum(call => call.result?.size else 0)
+      and last Requests.release(released) returned true
+      and released == card
   }
 
   loop {
