@@ -1,3 +1,4 @@
+import random
 import ./samples { pending, posted }
 
 // Numbers the seen entries from 1. In the result, 0 stands for a new entry.
@@ -89,5 +90,66 @@ test "no id is given twice, and the bank's order doesn't matter" (
   backward = links(seen, listed.reversed()).reversed()
   for at, id in forward {
     expect any other, entry in listed { entry == listed[at] and backward[other] == id }
+  }
+}
+
+// ## A plain model of NOTES.md's rules for linking
+
+// Whether two entries could be one purchase. Here merchants are the same or plainly different.
+fn is_candidate(earlier: Entry, later: Entry, is_exact: Bool) -> Bool {
+  days = time.days_between(earlier.date, later.date)
+  difference = (later.amount - earlier.amount).abs()
+  earlier.status is :pending
+    and earlier.merchant == later.merchant
+    and (if later.status is :pending { days == 0 } else { -1 <= days <= 10 })
+    and (if is_exact { difference == 0 } else { difference * 10 <= earlier.amount.abs() * 3 })
+}
+
+// Works an entry at a time, and gives its answer as `links` does.
+fn model_links(seen: [Entry], listed: [Entry]) -> List<Int> {
+  var ids = List.filled(listed.size, 0)
+  for at, entry in listed {
+    for index, earlier in seen {
+      if ids[at] == 0 and earlier == entry and not ids.has(index + 1) { ids[at] = index + 1 }
+    }
+  }
+
+  for is_exact in [true, false] {
+    gone = List.filled_by(seen.size, index => index).filter(index => not ids.has(index + 1))
+    arrived = List.filled_by(listed.size, at => at).filter(at => ids[at] == 0)
+    for at in arrived {
+      sources = gone.filter(index => is_candidate(seen[index], listed[at], is_exact))
+      source = sources.first() else continue
+      targets = arrived.filter(other => is_candidate(seen[source], listed[other], is_exact))
+      if sources.all(index => seen[index] == seen[source])
+          and targets.all(other => listed[other] == listed[at])
+          and sources.size == targets.size {
+        ids[at] = sources[targets.count(other => other < at)] + 1
+      }
+    }
+  }
+
+  ids
+}
+
+// The days and the amounts are chosen so that some pairs are just inside the limits, and some just
+// outside. Most entries are at one merchant, so that they have rivals.
+fn random_entry(edit rng: random.Rng, percent_pending: Int) -> Entry {
+  on = [5, 5, 5, 4, 6, 15, 16][rng.below(7)]
+  amount = [1000, 1000, 1000, 1300, 1301, -1000][rng.below(6)]
+  name = if rng.below(5) == 0 { "Books" } else { "Diner" }
+  if rng.below(100) < percent_pending {
+    pending(on, amount, name)
+  } else {
+    posted(on, amount, name)
+  }
+}
+
+test "the links are just those of the plain model" (seed: u64) {
+  var rng = random.new(seed)
+  for _ in 0..50 {
+    seen = List.filled_by(rng.below(6), _ => random_entry(edit rng, 85))
+    listed = List.filled_by(rng.below(6), _ => random_entry(edit rng, 25))
+    expect links(seen, listed) == model_links(seen, listed)
   }
 }
