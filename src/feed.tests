@@ -44,6 +44,16 @@ test "a cursor from another card, another history or nowhere is refused" {
   }
 }
 
+test "a cursor from another history is refused, even if both have just had the same change" {
+  var feed = Feed("visa"), other = Feed("visa")
+  (cafe, books, fuel) = (posted(5, 450, "Cafe"), posted(5, 900, "Books"), posted(6, 4510, "Fuel"))
+  feed.see([cafe])
+  feed.see([cafe, fuel])
+  other.see([books])
+  other.see([books, fuel])
+  expect feed.position_of(other.cursor()) is none
+}
+
 test "a history that contradicts itself isn't restored" {
   var feed = Feed("visa")
   feed.see([posted(5, 450, "Cafe")])

@@ -139,13 +139,13 @@ test "a feed follows a card from one day to another" {
   })
 }
 
-test "a hold that posts long after the overlap has passed it is still replaced" {
+test "a hold that posts long after the overlap and the history have passed it is still replaced" {
   with_bank(() => {
     var app = App {}
     Peers.cards["visa"] = [pending(1, 30_000, "HOTEL")]
     for _ in 0..2 {
       _ = app.refresh()
-      wait(24h * 30)
+      wait(24h * 60)
     }
 
     final = posted(3, 31_000, "Hotel")
@@ -162,6 +162,16 @@ test "a recent download answers without the bank, even in another run" {
     requests = Peers.requests.size
     _ = second.refresh()
     expect second.holds(monday()) and Peers.requests.size == requests
+  })
+}
+
+test "an answer is as of when its download began, however long that took" {
+  with_bank(() => {
+    Peers.slow_cards.add("a")
+    run = run_command("state", input: requests_for_new_cards(["a"]))
+    expect answers_in(run.stdout) is [:current(update)]
+      and update.as_of is some(as_of)
+      and Peers.requests[0] - 1s < as_of <= Peers.requests[0]
   })
 }
 
@@ -270,11 +280,12 @@ test "pages, second readings and retries of all cards share one allowance" {
 }
 
 // Starts a worker whose disk is slow until its first request has reached the bank.
-fn start_on_slow_disk() -> HostProcess {
+fn start_on_slow_disk(take listed: List<Entry>) -> HostProcess {
   process = start_command("state --requests 1")
   wait(1s)
   set_disk_fault(:slow(15s))
-  process.type_text(requests_for_new_cards(["a"]))
+  Peers.cards["visa"] = listed
+  process.type_text(App {}.request())
   expect becomes_true(5m, () => Peers.requests.size == 1)
   set_disk_fault(:ok)
   process
@@ -282,7 +293,7 @@ fn start_on_slow_disk() -> HostProcess {
 
 test "a request that a slow disk held up doesn't bunch with the next one" {
   with_bank(() => {
-    process = start_on_slow_disk()
+    process = start_on_slow_disk(monday())
     process.close_input()
     expect process.wait_for_exit(10m) == 0 and busiest_minute() == 1
   })
@@ -290,7 +301,7 @@ test "a request that a slow disk held up doesn't bunch with the next one" {
 
 test "after a restart, a request that a slow disk held up counts from when it was sent" {
   with_bank(() => {
-    process = start_on_slow_disk()
+    process = start_on_slow_disk([])
     wait(40s)
     process.signal(:kill)
     expect process.wait_for_exit(1s) is not none and Peers.requests.size == 1
@@ -307,6 +318,31 @@ test "a restart doesn't renew the allowance" {
     }
 
     expect Peers.requests.size == 3 * 5 and busiest_minute() == 6
+  })
+}
+
+test "the allowance is for the period that's given" {
+  with_bank(() => {
+    run = run_command("state --requests 4 --per 1h", input: requests_for_new_cards(["a"]))
+    expect run.exit_code == 0 and 1h <= Peers.requests[4] - Peers.requests[0] < 1h + 5s
+  })
+}
+
+test "a restart with a smaller allowance still answers from a fresh feed at once" {
+  with_bank(() => {
+    input = requests_for_new_cards(["a"])
+    expect run_command("state", input: input).exit_code == 0
+    began = Clock.now()
+    expect run_command("state --requests 1", input: input).exit_code == 0
+    expect Clock.now() - began < 1s
+  })
+}
+
+test "a 503 that asks for no pause doesn't cause one" {
+  with_bank(() => {
+    Peers.refusals = [FakeResponse { status: 503 }]
+    expect run_command("state", input: requests_for_new_cards(["a"])).exit_code == 0
+    expect Peers.requests[1] - Peers.requests[0] < 5s
   })
 }
 

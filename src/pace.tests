@@ -1,0 +1,18 @@
+import ./samples { day }
+
+const limit = WindowLimit { n: 100, per: 1s }
+
+with Turns = rate_limit.Limiter.new(limit), Departures = rate_limit.Limiter.new(limit)
+
+test "a pause holds back a request, whether or not its turn is already saved" {
+  began = Clock.monotonic()
+  hold_back(5m)
+  if each(true, false) { wait_to_leave() } else { rate_limit.wait_for_turn(Turns) }
+  expect Clock.monotonic() - began >= 5m
+}
+
+test "a request counts for a period and a second, and one from the future counts from now" {
+  now = day(1).start_of_day()
+  saved = Recent { requests: [now - 61s, now - 60s, now + 24h] }
+  expect saved.still_counting(1m, now).requests == [now - 60s, now]
+}
