@@ -93,7 +93,10 @@ pub type Turn = on_time | late
 // once the request is over, so that a restart doesn't forget it too soon.
 pub fn Pace.take_turn(self) -> Turn {
   claim if succeeds { Pace.count_request returned _ }
-  claim after Pace.count_request(_) returned _ { wait_to_leave called }
+  claim before Pace.count_request(_) { rate_limit.wait_for_turn returned _ }
+  claim if succeeds {
+    after Pace.count_request(_) returned _ { rate_limit.wait_for_turn returned _ }
+  }
 
   rate_limit.wait_for_turn(Turns)
   began = Clock.monotonic()
