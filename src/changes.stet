@@ -88,8 +88,6 @@ pub proof fn stays_lawful(log: [Change], news: [Change]) {
     stays_lawful(log, earlier)
     applying_in_two_parts(log, earlier, last.id(), none)
     unmentioned_is_left_alone(earlier, last.id(), after_applying(log, last.id(), none))
-    prove not mentions(earlier, last.id())
-    prove may_follow(log + earlier, last)
   }
 }
 
@@ -184,7 +182,6 @@ pub fn between(before: Statement, after: Statement) -> List<Change> {
         == if _rest.has(id) or after.has(id) { before.get(id) } else { none }
     }
 
-    invariant has_one_for_each_id(changes)
     invariant every change in changes { not _rest.has(change.id()) and not after.has(change.id()) }
 
     if not after.has(gone) { changes.push(:removed(Removal { id: gone })) }
@@ -197,7 +194,6 @@ pub fn between(before: Statement, after: Statement) -> List<Change> {
         == if _rest.has(id) { before.get(id) } else { after.get(id) }
     }
 
-    invariant has_one_for_each_id(changes)
     invariant every change in changes { not _rest.has(change.id()) }
 
     match before.get(listed) {

@@ -44,9 +44,7 @@ pub fn Feed.restore(take history: History) -> Feed? {
 
   statement = try changes.replay_if_lawful(history.log)
   if history.log.any(change => change.id() >= history.next_id) { return none }
-  prove every id, _ in statement { id < history.next_id } by {
-    changes.unmentioned_is_left_alone(history.log, id, none)
-  }
+  prove every id, _ in statement { id < history.next_id }
 
   if not history.log.is_empty() and not history.checksums.has(history.log.size) { return none }
   Feed { history, statement }
@@ -100,7 +98,6 @@ pub fn Feed.record(edit self, download: Download, began: Moment) {
     changes.applying_in_two_parts(@history.log, news, id, none)
   }
 
-  prove every change in news { changes.may_follow(@history.log, change) }
   proof changes.stays_lawful(@history.log, news)
 
   @statement = after

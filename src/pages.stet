@@ -79,8 +79,6 @@ pub fn download<E>(days: Days, read_page: fn(Int) -> Page fails E | Flaw) -> Dow
   var count = first.entries.size
   var pages: List<Page> = [first]
   while count < total {
-    invariant every read(number, _) returned page { pages.get(number - 1) == page }
-
     page = read(pages.size + 1, read_page)
     if page.total != total { fail Flaw.moved }
     if page.entries.is_empty() { fail Flaw.miscounted }
