@@ -92,7 +92,7 @@ pub type Turn = on_time | late
 // Waits until one more request is allowed, and counts it. After a late turn, call `count_request`
 // once the request is over, so that a restart doesn't forget it too soon.
 pub fn Pace.take_turn(self) -> Turn {
-  claim if succeeds { Pace.count_request returned _ }
+  claim if succeeds { Pace.count_request returned _ and io.update returned _ }
   claim before Pace.count_request(_) { rate_limit.wait_for_turn returned _ }
   claim if succeeds {
     after Pace.count_request(_) returned _ { rate_limit.wait_for_turn returned _ }
@@ -117,7 +117,8 @@ fn hold_back(length: Duration) {
 
 // Holds back every download. If the bank didn't say for how long, it's for a whole period.
 pub fn Pace.pause(self, asked_for: Duration?) {
-  claim if succeeds { Pace.save returned _ }
+  claim Turns.pause called and Departures.pause called
+  claim if succeeds { io.update returned _ }
 
   length = asked_for else @limit.per
   hold_back(length)
