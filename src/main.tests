@@ -395,6 +395,25 @@ test "a pause outlasts a kill and a power cut, and restarts don't make it longer
   })
 }
 
+test "a request that waited out a pause still counts if the worker is killed during it" {
+  with_bank(() => {
+    process = start_command("state --requests 2")
+    wait(1s)
+
+    // One card is refused while the other's turn is being saved.
+    set_disk_fault(:slow(10ms))
+    Peers.refusals = [pause_for(300)]
+    Peers.slow_cards = Set.of(["a", "b"])
+    process.type_text(requests_for_new_cards(["a", "b"]))
+    wait(303s)
+    process.signal(:kill)
+    expect process.wait_for_exit(1s) is not none and Peers.requests.size == 3
+
+    expect run_command("state --requests 2", input: requests_for_new_cards(["c"])).exit_code == 0
+    expect busiest_minute() == 2
+  })
+}
+
 test "a pause that has ended doesn't hold up a restart" {
   with_bank(() => {
     kill_after_refusal(pause_for(300))
