@@ -414,6 +414,30 @@ test "a request that waited out a pause still counts if the worker is killed dur
   })
 }
 
+test "whatever holds requests up, and whenever the worker is killed, the allowance is kept" {
+  set_time_limit(120s)
+  (sync_time, pause) = (each(10ms, 15s), each(0, 300))
+  (requests_before_kill, time_before_kill) = (each(2..=4), each(0s, 10s))
+  downtime = each(0s, 40s)
+  with_bank(() => {
+    process = start_command("state --requests 2")
+    wait(1s)
+    set_disk_fault(:slow(sync_time))
+    Peers.refusals = [pause_for(pause)]
+    Peers.slow_cards = Set.of(["a", "b"])
+    process.type_text(requests_for_new_cards(["a", "b"]))
+    expect becomes_true(1h, () => Peers.requests.size >= requests_before_kill)
+    wait(time_before_kill)
+    process.signal(:kill)
+    expect process.wait_for_exit(1m) is not none
+
+    set_disk_fault(:ok)
+    wait(downtime)
+    expect run_command("state --requests 2", input: requests_for_new_cards(["c"])).exit_code == 0
+    expect busiest_minute() == 2
+  })
+}
+
 test "a pause that has ended doesn't hold up a restart" {
   with_bank(() => {
     kill_after_refusal(pause_for(300))
