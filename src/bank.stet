@@ -84,6 +84,7 @@ fn Bank.page(self, card: Card, days: Days, number: Int) -> Page {
 // Returns none if no response came, or a page broke off.
 fn Bank.request(self, card: Card, days: Days, number: Int) -> web.Response? {
   claim before web.Client.send(_, _, _) { Pace.take_turn returned _ }
+  claim before Pace.end_turn(_) { web.Client.send returned _ }
   claim web.Client.send.calls.size <= 1
   claim before web.Client.send(_, path, _) { path == address(card, days, number) }
   claim if succeeds and result is some(given) {
@@ -93,7 +94,7 @@ fn Bank.request(self, card: Card, days: Days, number: Int) -> web.Response? {
   claim before web.Client.send(_, _, call) { call.effect is :once and call.max_redirects == 0 }
   claim if succeeds and result is some(refusal) and refusal.status == 429 { Pace.pause returned _ }
 
-  turn = @pace.take_turn()
+  @pace.take_turn()
   sent = @api.send(
     address(card, days, number),
     // Without `:once`, the client would send it again by itself if the connection closed. Without
@@ -101,7 +102,7 @@ fn Bank.request(self, card: Card, days: Days, number: Int) -> web.Response? {
     web.Request { effect: :once, truncate_body: true },
   )
   if sent is :response(response) { @obey(response) }
-  if turn is :late { @pace.count_request() }
+  @pace.end_turn()
   if take sent is :response(response) { response } else { none }
 }
 

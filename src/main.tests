@@ -438,6 +438,25 @@ test "whatever holds requests up, and whenever the worker is killed, the allowan
   })
 }
 
+test "a request that a kill cut off counts after the next start, and not after later ones" {
+  with_bank(() => {
+    Peers.slow_cards.add("a")
+    process = start_command("state --requests 1")
+    process.type_text(requests_for_new_cards(["a"]))
+    wait(2s)
+    process.signal(:kill)
+    expect process.wait_for_exit(1s) is not none and run_command("state") == CommandResult {}
+
+    for card in ["b", "c"] {
+      wait(2m)
+      Peers.cards[card] = []
+      began = Clock.now()
+      expect run_command("state --requests 1", input: App { card }.request()).exit_code == 0
+      expect Clock.now() - began < 1s
+    }
+  })
+}
+
 test "a pause that has ended doesn't hold up a restart" {
   with_bank(() => {
     kill_after_refusal(pause_for(300))

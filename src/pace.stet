@@ -13,20 +13,26 @@ pub shared port Departures = rate_limit.Limiter
 
 pub data Pace { limit: WindowLimit, file: Path }
 
-data Recent { requests: List<Moment> = [], pause: Pause? = none }
+data Recent {
+  requests: List<Moment> = [],  // When each one ended.
+  pause: Pause? = none,
+  // Those that have had a turn and haven't ended. They may leave at any time, so they don't age.
+  under_way: Size = 0,
+}
 
 // `from` is kept so that a clock that's put back can't stretch the pause.
 data Pause { from: Moment, until: Moment }
 
 Recent is Json { is_saved = true }
 
-// The bank counts a request when it arrives, which is a little after it's recorded here.
+// A request that a kill or a time limit ended may reach the bank a little later.
 const margin = 1s
 
 // Returns what still counts. Whatever is dated in the future counts from now.
 fn Recent.still_counting(self, period: Duration, now: Moment) -> Recent {
   // A pause that's under way is kept as it is.
   claim if @pause is some(pause) and pause.from <= now < pause.until { result.pause == pause }
+  claim result.under_way == @under_way
 
   Recent {
     requests: @requests.map(at => min(at, now)).filter(at => now - at < period + margin),
@@ -38,6 +44,7 @@ fn Recent.still_counting(self, period: Duration, now: Moment) -> Recent {
       some(pause) if pause.until > now => pause
       else => none
     },
+    under_way: @under_way,
   }
 }
 
@@ -75,23 +82,23 @@ pub fn Pace.resume(self) {
   saved = @decode(io.read(@file) catch io.Error { reason: :missing, .. } { return })
   now = Clock.now()
   recent = saved.still_counting(@limit.per, now)
-  for _ in recent.requests.last_items(@limit.n) { rate_limit.wait_for_turn(Turns) }
+  cut_off = min(recent.under_way, @limit.n)
+  for _ in 0..min(recent.requests.size + cut_off, @limit.n) { rate_limit.wait_for_turn(Turns) }
+  if recent.pause is some(pause) { hold_back(pause.until - now) }
 
-  pause = recent.pause else return
-  hold_back(pause.until - now)
-
-  // A pause from the future is saved with its new times, or each restart would begin it again.
-  if saved.pause != pause {
-    @save((edit _, _) => {})
+  // Requests that were cut off end now, and a pause from the future gets its new times. That's
+  // saved, or each restart would begin them again.
+  if cut_off > 0 or (recent.pause is not none and recent.pause != saved.pause) {
+    @save((edit kept, at) => {
+      kept.under_way = 0
+      kept.requests.grow_by(cut_off, at)
+    })
   }
 }
 
-// `late` means that the request leaves well after the time that was saved for it.
-pub type Turn = on_time | late
-
-// Waits until one more request is allowed, and counts it. After a late turn, call `count_request`
-// once the request is over, so that a restart doesn't forget it too soon.
-pub fn Pace.take_turn(self) -> Turn {
+// Waits until one more request is allowed, and saves that it's under way. Call `end_turn` once the
+// request is over.
+pub fn Pace.take_turn(self) {
   claim if succeeds { Pace.count_request returned _ and io.update returned _ }
   claim before Pace.count_request(_) { rate_limit.wait_for_turn returned _ }
   claim if succeeds {
@@ -99,16 +106,21 @@ pub fn Pace.take_turn(self) -> Turn {
   }
 
   rate_limit.wait_for_turn(Turns)
-  began = Clock.monotonic()
   @count_request()
   wait_to_leave()
-  if Clock.monotonic() - began > margin { :late } else { :on_time }
 }
+
+fn Pace.count_request(self) { @save((edit recent, _) => recent.under_way += 1) }
 
 fn wait_to_leave() { rate_limit.wait_for_turn(Departures) }
 
-// Saves that there's a request now.
-pub fn Pace.count_request(self) { @save((edit recent, now) => recent.requests.push(now)) }
+// Saves that a request is over, so that it counts for one more period.
+pub fn Pace.end_turn(self) {
+  @save((edit recent, now) => {
+    recent.under_way = max(recent.under_way - 1, 0)  // The operator may have deleted the file.
+    recent.requests.push(now)
+  })
+}
 
 fn hold_back(length: Duration) {
   Turns.pause(length)
