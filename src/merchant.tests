@@ -35,3 +35,9 @@ test "merchants that only look alike are told apart" {
 test "any two descriptions compare the same both ways" (first: Text, second: Text) {
   expect is_same(first, second) == is_same(second, first)
 }
+
+test "a name with a digit in it isn't mistaken for its town" {
+  expect not is_same("1PASSWORD TORONTO ON", "241PIZZA TORONTO ON")
+  expect not is_same("76 OAKLAND", "OAKLAND ZOO")
+  expect is_same("1PASSWORD", "1PASSWORD TORONTO ON")
+}
