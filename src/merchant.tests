@@ -41,3 +41,25 @@ test "a name with a digit in it isn't mistaken for its town" {
   expect not is_same("76 OAKLAND", "OAKLAND ZOO")
   expect is_same("1PASSWORD", "1PASSWORD TORONTO ON")
 }
+
+// Each way that a bank might word a purchase in Oakland: as it's made, and with a branch and a
+// town.
+fn wordings(merchant: Str) -> List<Text> {
+  before: [Str] = ["", "POS ", "SQ *", "CHECKCARD 0105 ", "PURCHASE 01/07 ", "DEBIT XX4411 "]
+  after: [Str] = ["", " OAKLAND", " #12 OAKLAND CA", " STORE 0456 Oakland", "*2K4LM OAKLAND CA"]
+  before.flat_map(start => after.map(end => "{start}{merchant}{end}"))
+}
+
+const merchants: List<Text> = [
+  "CAFE", "OAKLAND ZOO", "ELEVEN MADISON", "7-ELEVEN", "76", "O2", "3M", "1PASSWORD", "241PIZZA",
+  "99 RANCH", "RANCH HOUSE", "24/7 FITNESS", "MOTEL 6", "COSTCO0456", "STARBUCKS0123",
+]
+
+test "however two purchases are worded, they match just if they're at the same merchant" {
+  (first, second) = (each(merchants), each(merchants))
+  others = wordings(second).map(wording => Name(wording))
+  for wording in wordings(first) {
+    name = Name(wording)
+    expect others.all(other => name.matches(other) == (first == second))
+  }
+}
