@@ -20,7 +20,8 @@ SPEC.md is a brief, so these were decided here. The owner should confirm them.
 - A pending purchase is linked only if it's no longer listed, and only to an entry that's new in the same download.
 - A final entry may be dated from 1 day before it to 10 days after. One that's still pending has to have the same date.
 - The amount may differ by up to 30% of the pending one, and never changes sign.
-- One merchant name has to begin the other. Case, accents, punctuation, words with digits and filler such as "POS" or "SQ" are ignored. A word may be abbreviated, as in AMZN, and a name of ten letters or more may be cut off in a word.
+- One merchant name has to begin the other. Case, accents, punctuation and filler such as "POS" or "SQ" are ignored. A word may be abbreviated, as in AMZN, and a name of ten letters or more may be cut off in a word.
+- A name begins after any numbers of four digits or more, such as 01/05 or XX4411. Its first word counts even if it has digits, as in 1PASSWORD or 76, and later words with digits are ignored.
 - Each side has to be the other's only candidate. Equal amounts are settled first, and then the rest.
 - Identical purchases are linked one for one if as many arrive as leave, and otherwise not at all.
 - A final entry that the bank corrects is a removal and an addition.

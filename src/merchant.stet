@@ -13,22 +13,39 @@ const filler: Set<Text> = Set.of([
 // A name of this many letters may have been cut off in the middle of a word.
 const shortest_cut_name = 10
 
+// A number with fewer digits than this may be a name, as in 76 or 99 RANCH.
+const shortest_reference = 4
+
 // The words of a description that tell merchants apart, in lower case and without accents.
 pub type Name { words: List<Text> }
 
 pub fn Name.new(description: Str) -> Name {
+  words = words_in(description).filter(word => not filler.has(word))
+  start = words.find_where(word => not is_reference(word)) else return Name { words }
+
+  // Branch and reference numbers come and go. But the first word stays even if it has a digit, or
+  // 76 OAKLAND would be known only by its town.
+  Name { words: [words[start]] + words[start + 1..].filter(word => digit_count(word) == 0) }
+}
+
+fn words_in(description: Str) -> List<Text> {
+  chars = text_search.fold(description).char_list()
   var spaced = ""
-  for c in text_search.fold(description).chars {
-    if c is '\'' | '’' { continue }
+  for at, c in chars {
+    is_in_date = c == '/' and [at - 1, at + 1].all(beside => chars.get(beside) is some('0'..='9'))
+    if c is '\'' | '’' or is_in_date { continue }
     spaced.push_char(if unicode.is_letter(c) or c.is_digit() { c } else { ' ' })
   }
 
-  words: List<Text> = spaced.words().filter(word => not filler.has(word)).map(word => "{word}")
-
-  // Branch and reference numbers come and go, but some merchants have only a number for a name.
-  unnumbered = words.filter(word => not word.bytes.any(byte => byte.is_digit()))
-  Name { words: if unnumbered.is_empty() { words } else { unnumbered } }
+  spaced.words().map(word => "{word}")
 }
+
+// Whether it's a number that a bank may put before the name, such as 01/05 or XX4411.
+fn is_reference(word: Str) -> Bool {
+  digit_count(word) >= shortest_reference and word.bytes.all(byte => byte.is_digit() or byte == 'x')
+}
+
+fn digit_count(word: Str) -> Int { word.bytes.count(byte => byte.is_digit()) }
 
 // The whole of one name has to begin the other. A shared first word isn't enough, or Blue Bottle
 // would be Blue Apron. A description with no words of its own matches nothing.
