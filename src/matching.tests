@@ -39,6 +39,11 @@ test "another merchant's entry is never linked, and nor is a final one" {
   expect links([posted(5, 2000, "Diner")], [posted(6, 2000, "Diner")]) == [0]
 }
 
+test "a final entry that's corrected doesn't take the id of a hold that was dropped" {
+  seen = [posted(5, 2000, "DINER"), pending(5, 2500, "DINER")]
+  expect links(seen, [posted(5, 2000, "Diner Oakland")]) == [0]
+}
+
 test "a purchase that's still listed as pending isn't linked to anything else" {
   diner = pending(5, 2000, "Diner")
   expect links([diner], [posted(6, 2000, "Diner"), diner]) == [0, 1]
