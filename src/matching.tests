@@ -158,3 +158,31 @@ test "the links are just those of the plain model" (seed: u64) {
     expect links(seen, listed) == model_links(seen, listed)
   }
 }
+
+// ## What really happened
+
+fn corrected(edit rng: random.Rng, entry: Entry) -> Entry {
+  Entry {
+    ..entry,
+    date: entry.date.plus_days([0, 0, -3, 1, 10][rng.below(5)]) else panic("it's near 2027"),
+    amount: entry.amount * [100, 100, 70, 120][rng.below(4)] / 100,
+    merchant: entry.merchant + ["", " Oakland"][rng.below(2)],
+  }
+}
+
+test "while the bank only drops holds and corrects final entries, nothing is linked" (seed: u64) {
+  var rng = random.new(seed)
+  for _ in 0..50 {
+    seen = List.filled_by(rng.below(6), _ => random_entry(edit rng, 50))
+    var listed = List<Entry>()
+    for entry in seen {
+      if rng.below(3) == 0 {
+        listed.push(entry)
+      } else if entry.status is :posted {
+        listed.push(corrected(edit rng, entry))
+      }
+    }
+
+    for at, id in links(seen, listed) { expect id == 0 or seen[id - 1] == listed[at] }
+  }
+}
