@@ -27,13 +27,17 @@ pub fn propose(seen: Statement, listed: [Entry]) -> List<Id?> {
     ids.push(id)
   }
 
-  unmatched.retain((entry, twins) => entry.status is :pending and not twins.is_empty())
+  unmatched.retain((_, twins) => not twins.is_empty())
   var gone = unmatched.map((entry, twins) => Group(entry, twins.map(id => id)))
+  withdrawn = gone.filter(group => group.entry.status is :posted)
+  gone.retain(group => group.entry.status is :pending)
   var arrived = unexplained.map((entry, positions) => Group(entry, positions.map(at => Int(at))))
 
   // Equal amounts are the better evidence, so they're settled first, and then aren't rivals.
   for max_percent in [0, max_percent_change] {
-    for (id, at) in take_clear_links(edit gone, edit arrived, max_percent) { ids[at] = id }
+    for (id, at) in take_clear_links(edit gone, edit arrived, withdrawn, max_percent) {
+      ids[at] = id
+    }
   }
 
   ids
@@ -46,11 +50,19 @@ fn Group.new(entry: Entry, take members: List<Int>) -> Group {
   Group { entry, name: merchant.Name(entry.merchant), members }
 }
 
+// A correction may move the date either way, and change the amount to anything.
+fn Group.may_correct(self, final: Group) -> Bool {
+  time.days_between(final.entry.date, @entry.date).abs() <= max_days_late
+    and @name.matches(final.name)
+}
+
 // Links each group that has just one candidate, if it's also that candidate's only one, and both
-// have as many members. Anything else is doubtful. Returns the pairs of members, and removes them.
+// have as many members. Anything else is doubtful, and so is a candidate that may be a correction
+// of a final entry that was `withdrawn`. Returns the pairs of members, and removes them.
 fn take_clear_links(
   edit gone: List<Group>,
   edit arrived: List<Group>,
+  withdrawn: [Group],
   max_percent: Percent,
 ) -> List<(Id, Int)> {
   var only_candidate = List<Size?>(), rival_counts = List.filled(arrived.size, 0)
@@ -72,6 +84,7 @@ fn take_clear_links(
     at = only_candidate[index] else continue
     edit later = arrived[at]
     if rival_counts[at] > 1 or earlier.members.size != later.members.size { continue }
+    if withdrawn.any(final => later.may_correct(final)) { continue }
     for member, id in earlier.members { links.push((id, later.members[member])) }
     earlier.members.clear()
     later.members.clear()

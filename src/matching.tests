@@ -44,6 +44,17 @@ test "a final entry that's corrected doesn't take the id of a hold that was drop
   expect links(seen, [posted(5, 2000, "Diner Oakland")]) == [0]
 }
 
+test "a correction is noticed however much the amount changes" {
+  seen = [posted(6, each(1301, 91_000), "Diner"), pending(5, 1000, "Diner")]
+  expect links(seen, [posted(7, 910, "Diner")]) == [0]
+}
+
+test "a final entry that's unchanged, or that went at another merchant, raises no doubt" {
+  lunch = posted(5, 2000, "Diner")
+  seen = [lunch, pending(5, 2100, "DINER"), posted(5, 2400, "Books")]
+  expect links(seen, [lunch, posted(6, 2400, "Diner")]) == [1, 2]
+}
+
 test "a purchase that's still listed as pending isn't linked to anything else" {
   diner = pending(5, 2000, "Diner")
   expect links([diner], [posted(6, 2000, "Diner"), diner]) == [0, 1]
@@ -126,9 +137,16 @@ fn model_links(seen: [Entry], listed: [Entry]) -> List<Int> {
       sources = gone.filter(index => is_candidate(seen[index], listed[at], is_exact))
       source = sources.first() else continue
       targets = arrived.filter(other => is_candidate(seen[source], listed[other], is_exact))
+      may_be_correction = gone.map(index => seen[index]).any(entry => {
+        entry.status is :posted
+          and entry.merchant == listed[at].merchant
+          and -10 <= time.days_between(entry.date, listed[at].date) <= 10
+      })
+
       if sources.all(index => seen[index] == seen[source])
           and targets.all(other => listed[other] == listed[at])
-          and sources.size == targets.size {
+          and sources.size == targets.size
+          and not may_be_correction {
         ids[at] = sources[targets.count(other => other < at)] + 1
       }
     }
