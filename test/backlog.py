@@ -6,6 +6,7 @@ import resource
 import subprocess
 import sys
 import threading
+from collections import Counter
 from contextlib import contextmanager
 from pathlib import Path
 
@@ -14,9 +15,11 @@ sys.path.insert(0, str(Path(__file__).resolve().parent.parent / "demo"))
 import bank
 
 bank_is_answering = threading.Event()
+downloads = Counter()
 
 
-def activity(_card, _first, _last):
+def activity(card, _first, _last):
+    downloads[card] += 1
     bank_is_answering.wait()
     return []
 
@@ -69,6 +72,25 @@ def fresh_card_does_not_wait(waiting_count):
         assert next_answer(process) == ("current", "visa")
 
 
+def every_request_is_taken_in(card_count, app_count=3):
+    """However long the line is, a bad line is refused at once, and a card's apps share a download."""
+    cards = [f"{card}-of-{card_count}" for card in new_cards(card_count)]
+    with worker(f"shared-{card_count}", "--fresh-for", "0s") as process:
+        bank_is_answering.clear()
+        ask(process, cards * app_count + ["not a card"])
+        assert next_answer(process) == ("invalid", None)
+
+        bank_is_answering.set()
+        process.stdin.close()
+        answers = Counter(next_answer(process) for _ in cards * app_count)
+        assert answers == {("current", card): app_count for card in cards}
+        assert process.stdout.read() == "" and process.wait() == 1
+        assert all(downloads[card] == 1 for card in cards)
+
+
 if __name__ == "__main__":
     bank.start(int(os.environ["PORT"]), activity, page_size=500)
-    fresh_card_does_not_wait(1_000)
+    for count in [1, 100, 500]:
+        every_request_is_taken_in(count)
+    for count in [0, 1_000, 50_000]:
+        fresh_card_does_not_wait(count)
