@@ -1,6 +1,7 @@
 // One task reads requests from standard input, one prints the answers, and each card that has
 // requests gets a task of its own. So cards are served side by side, and only one task at a time
-// touches a card's file.
+// touches a card's file. Tasks are limited, so a card that needs the bank gives up its task and
+// joins a line, which has tasks of its own. That way the input is read however slow the bank is.
 import io
 import json
 import queue
@@ -24,6 +25,7 @@ pub data Worker { bank: Bank, store: Store, schedule: Schedule, max_downloads: S
 pub data OutputLost { cause: io.Error }
 
 shared port Downloads = semaphore.Semaphore
+shared port Line = queue.Queue<Card> { handle }
 shared port Answers = queue.Queue<Answer> { handle }
 
 // This is written out because a port that's made from a type doesn't get its methods' claims.
@@ -51,20 +53,36 @@ fn send(take answer: Answer) {
   if not queue.put(answers, answer) { fail NoAnswer {} }
 }
 
+fn line(take step: queue.Request<Card>) -> queue.Response<Card> { Line.handle(step) }
+
+// Never waits, since the line has no limit. It fails only when the whole worker is stopping.
+fn line_up(card: Card) {
+  if not queue.put(line, card) { fail NoAnswer {} }
+}
+
 // Returns, once the input has ended and all of it is answered, whether every answer was current.
 pub fn Worker.run(self) -> Bool {
   with Requests = SharedRequests { waiting: Waiting() },
       Downloads = semaphore.Semaphore.new(@max_downloads),
       Turns = rate_limit.Limiter.new(@bank.pace.limit),
       Departures = rate_limit.Limiter.new(@bank.pace.limit),
+      Line = queue.Queue<Card>.new(Size.largest()),
       Answers = queue.Queue<Answer>.new(64) {
     @bank.pace.resume()
-    (all_current, _) = tasks.all(
+    (all_current, _, _) = tasks.all(
       () => print_answers(),
       () => {
         queue.Queue<Card>.new(64).feed_workers(
+          max_tasks: 64,
           start => read_requests(card => start(card)),
-          card => @serve(card) catch NoAnswer(_) {},
+          card => @serve(card, may_download: false) catch NoAnswer(_) {},
+        )
+        queue.close(line)
+      },
+      () => {
+        queue.Queue<Card>.new(64).feed_workers(
+          start => while queue.pop(line) is :ok(card) and start(card) {},
+          card => @serve(card, may_download: true) catch NoAnswer(_) {},
         )
         queue.close(answers)
       },
@@ -76,11 +94,11 @@ pub fn Worker.run(self) -> Bool {
 
 fn read_requests(start_serving: fn(Card) -> Bool) {
   var line_number = 0
-  io.each_stdin_line(line => {
+  io.each_stdin_line(text => {
     line_number += 1
-    if line.trim().is_empty() { return }
+    if text.trim().is_empty() { return }
 
-    request = messages.parse_request(line) catch e {
+    request = messages.parse_request(text) catch e {
       return send(:invalid(BadLine { line: line_number, problem: "{e}" }))
     }
 
@@ -100,9 +118,9 @@ fn print_answers() -> Bool {
 
 // Requests that come during a refresh share it. The card is released only after its answers are
 // queued, so that a later answer can't overtake them.
-fn Worker.serve(self, card: Card) {
+fn Worker.serve(self, card: Card, may_download: Bool) {
   claim before Outcome.answer(outcome, _) {
-    last Worker.refresh(_, refreshed) returned latest
+    last Worker.refresh(_, refreshed, _) returned some(latest)
       and refreshed == card
       and identical(latest, outcome)
   }
@@ -112,15 +130,19 @@ fn Worker.serve(self, card: Card) {
     last Outcome.answer returned given and identical(given, answer)
   }
 
-  // It sends as many answers as it collects requests, and goes on until the card is released.
+  // It sends as many answers as it collects requests, and goes on until the card is released or
+  // is in the line.
   claim if succeeds {
     send.calls.size == Requests.collect.calls.sum(call => call.result?.size else 0)
-      and last Requests.release(released) returned true
-      and released == card
+      and ((last Requests.release(released) returned true and released == card)
+        or line_up(card) returned _)
   }
 
+  // A card that has come from the line isn't sent back to it.
+  claim if may_download { line_up never called }
+
   loop {
-    outcome = @refresh(card)
+    outcome = @refresh(card, may_download) else return line_up(card)
     for request in Requests.collect(card) { send(outcome.answer(request)) }
     if Requests.release(card) { return }
   }
@@ -143,11 +165,16 @@ fn Outcome.answer(self, request: Request) -> Answer {
   }
 }
 
-// Even a panic gives an outcome, or the card's requests would wait forever.
-fn Worker.refresh(self, card: Card) -> Outcome {
-  claim if succeeds and result is :current(source) | :stale(source, _) { is_on_disk(source, card) }
+// Returns none if the card needs a download and may not have one. Even a panic gives an outcome, or
+// the card's requests would wait forever.
+fn Worker.refresh(self, card: Card, may_download: Bool) -> Outcome? {
+  claim if succeeds and result is some(:current(source) | :stale(source, _)) {
+    is_on_disk(source, card)
+  }
 
-  tasks.isolated(() => @bring_up_to_date(card)) catch e {
+  claim if succeeds and may_download { result is not none }
+
+  tasks.isolated(() => @bring_up_to_date(card, may_download)) catch e {
     match e {
       tasks.CancelReason(_) => fail NoAnswer {}
       StoreError(cause) => Log.line("card {card}: {cause.message}")
@@ -165,11 +192,17 @@ spec fn is_on_disk(source: Feed, card: Card) -> Bool {
       or (any Store.save(_, saved) returned _ { identical(saved, source) }))
 }
 
-fn Worker.bring_up_to_date(self, card: Card) -> Outcome {
-  claim if succeeds and result is :current(source) | :stale(source, _) { is_on_disk(source, card) }
+fn Worker.bring_up_to_date(self, card: Card, may_download: Bool) -> Outcome? {
+  claim if succeeds and result is some(:current(source) | :stale(source, _)) {
+    is_on_disk(source, card)
+  }
+
+  claim if succeeds and may_download { result is not none }
+  claim if not may_download { Worker.download never called }
 
   // The feed is loaded again after the wait, so that a long line of cards holds no memory.
   if @fresh_feed(card) is some(source) { return :current(source) }
+  if not may_download { return none }
   semaphore.with_permit(Downloads, () => @download(card))
 }
 

@@ -89,6 +89,8 @@ def every_request_is_taken_in(card_count, app_count=3):
 
 
 if __name__ == "__main__":
+    # A worker that's killed leaves the bank writing to closed connections.
+    bank.ThreadingHTTPServer.handle_error = lambda *_: None
     bank.start(int(os.environ["PORT"]), activity, page_size=500)
     for count in [1, 100, 500]:
         every_request_is_taken_in(count)
