@@ -1,0 +1,96 @@
+#!/usr/bin/env python3
+"""Has a real bank send pages in each way that HTTP allows, over http and https."""
+import datetime
+import json
+import os
+import shutil
+import ssl
+import subprocess
+import sys
+import threading
+from collections import Counter
+from http.server import BaseHTTPRequestHandler, ThreadingHTTPServer
+from pathlib import Path
+
+TODAY = datetime.date.today().isoformat()
+ENTRY = {"date": TODAY, "amount": 450, "merchant": "Café", "status": "posted"}
+PAGE = json.dumps({"total": 1, "entries": [ENTRY]}, ensure_ascii=False).encode()
+
+# As an old system may send it, with nothing but the closed connection to mark its end.
+NO_LENGTH = b"HTTP/1.0 200 OK\r\n\r\n" + PAGE
+
+planned = {}  # The bytes of each response to each card, which have to be asked for in turn.
+asked = Counter()
+
+
+class Bank(BaseHTTPRequestHandler):
+    def do_GET(self):
+        card = self.path.split("/")[2]
+        asked[card] += 1
+        self.wfile.write(planned[card][asked[card] - 1])
+
+    def log_message(self, *_):
+        pass
+
+
+def start_bank(scheme):
+    ThreadingHTTPServer.request_queue_size = 256
+    server = ThreadingHTTPServer(("127.0.0.1", 0), Bank)
+    if scheme == "https":
+        make_certificate("ca", "-addext", "basicConstraints=critical,CA:TRUE")
+        make_certificate(
+            "bank", "-CA", "ca.pem", "-CAkey", "ca.key",
+            "-addext", "basicConstraints=CA:FALSE", "-addext", "subjectAltName=IP:127.0.0.1",
+        )
+        context = ssl.SSLContext(ssl.PROTOCOL_TLS_SERVER)
+        context.load_cert_chain("bank.pem", "bank.key")
+        server.socket = context.wrap_socket(server.socket, server_side=True)
+    threading.Thread(target=server.serve_forever, daemon=True).start()
+    return f"{scheme}://127.0.0.1:{server.server_port}"
+
+
+def make_certificate(name, *options):
+    command = ["openssl", "req", "-x509", "-newkey", "rsa:2048", "-nodes", "-subj", f"/CN={name}"]
+    files = ["-config", os.devnull, "-keyout", f"{name}.key", "-out", f"{name}.pem"]
+    subprocess.run([*command, *files, *options], check=True, capture_output=True)
+
+
+def download(url, plans):
+    """Asks for a card for each plan, which has to be used up exactly, and returns the answers."""
+    cards = {f"card-{len(planned) + n}": plan for n, plan in enumerate(plans)}
+    planned.update(cards)
+    run = subprocess.run(
+        [os.environ["PROGRAM"], "state", "--requests", "100000", "--per", "1s", "--downloads", "64"],
+        input="".join(json.dumps({"app": "penny", "card": card}) + "\n" for card in cards),
+        env={
+            **os.environ,
+            "BANK_URL": url,
+            "BANK_TOKEN": "placeholder-token",
+            "SSL_CERT_FILE": os.path.abspath("ca.pem"),
+        },
+        capture_output=True,
+        text=True,
+        timeout=120,
+    )
+    answers = [json.loads(line) for line in run.stdout.splitlines()]
+    assert len(answers) == len(cards), run
+    for answer in answers:
+        plan = cards[answer["card"]]
+        assert asked[answer["card"]] == len(plan), (url, plan[0], asked[answer["card"]], answer)
+    return answers
+
+
+def expect_the_page(url, plans):
+    for answer in download(url, plans):
+        assert answer["status"] == "current", answer
+        assert answer["changes"] == [{"type": "added", "id": 1, "entry": ENTRY}], answer
+
+
+if __name__ == "__main__":
+    if not shutil.which("openssl"):
+        Path(os.environ["SKIP_FILE"]).write_text("openssl is needed to make the bank's certificate")
+        sys.exit()
+
+    http, https = start_bank("http"), start_bank("https")
+    expect_the_page(https, [[NO_LENGTH]])
+    expect_the_page(http, [[NO_LENGTH[:-20], NO_LENGTH]])
