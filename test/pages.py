@@ -16,11 +16,18 @@ TODAY = datetime.date.today().isoformat()
 ENTRY = {"date": TODAY, "amount": 450, "merchant": "Café", "status": "posted"}
 PAGE = json.dumps({"total": 1, "entries": [ENTRY]}, ensure_ascii=False).encode()
 
-# As an old system may send it, with nothing but the closed connection to mark its end.
-NO_LENGTH = b"HTTP/1.0 200 OK\r\n\r\n" + PAGE
-
 planned = {}  # The bytes of each response to each card, which have to be asked for in turn.
 asked = Counter()
+
+
+def responses(body):
+    """With a length, in chunks, and with nothing but the closed connection to mark its end."""
+    head = b"HTTP/1.1 200 OK\r\nconnection: close\r\n"
+    return [
+        head + b"content-length: %d\r\n\r\n%s" % (len(body), body),
+        head + b"transfer-encoding: chunked\r\n\r\n%x\r\n%s\r\n0\r\n\r\n" % (len(body), body),
+        b"HTTP/1.0 200 OK\r\n\r\n" + body,
+    ]
 
 
 class Bank(BaseHTTPRequestHandler):
@@ -60,7 +67,7 @@ def download(url, plans):
     cards = {f"card-{len(planned) + n}": plan for n, plan in enumerate(plans)}
     planned.update(cards)
     run = subprocess.run(
-        [os.environ["PROGRAM"], "state", "--requests", "100000", "--per", "1s", "--downloads", "64"],
+        [os.environ["PROGRAM"], "state", "--requests", "100000", "--per", "1s", "--downloads", "200"],
         input="".join(json.dumps({"app": "penny", "card": card}) + "\n" for card in cards),
         env={
             **os.environ,
@@ -80,10 +87,17 @@ def download(url, plans):
     return answers
 
 
-def expect_the_page(url, plans):
+def page_arrives_wherever_it_first_broke_off(url):
+    plans = [[whole] for whole in responses(PAGE)]
+    plans += [[whole[:size], whole] for whole in responses(PAGE) for size in range(len(whole))]
     for answer in download(url, plans):
         assert answer["status"] == "current", answer
         assert answer["changes"] == [{"type": "added", "id": 1, "entry": ENTRY}], answer
+
+
+def whole_page_that_makes_no_sense_is_not_asked_for_again(url):
+    for answer in download(url, [[whole] for whole in responses(b'{"error":"closed"}')]):
+        assert answer["status"] == "stale" and answer["changes"] == [], answer
 
 
 if __name__ == "__main__":
@@ -91,6 +105,6 @@ if __name__ == "__main__":
         Path(os.environ["SKIP_FILE"]).write_text("openssl is needed to make the bank's certificate")
         sys.exit()
 
-    http, https = start_bank("http"), start_bank("https")
-    expect_the_page(https, [[NO_LENGTH]])
-    expect_the_page(http, [[NO_LENGTH[:-20], NO_LENGTH]])
+    for url in [start_bank("http"), start_bank("https")]:
+        page_arrives_wherever_it_first_broke_off(url)
+        whole_page_that_makes_no_sense_is_not_asked_for_again(url)
