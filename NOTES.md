@@ -33,6 +33,7 @@ SPEC.md is a brief, so these were decided here. The owner should confirm them.
 - If the last download is dated in the future, the clock was wrong, so the history is downloaded again.
 - A list of n pages takes 2n − 1 requests. If it changes meanwhile, it's read again, up to three times in all.
 - A page is tried up to four times after a 429, a 5xx, a broken connection or 30 seconds with no reply. Any other status but 200, even 404, fails the download, and so does a page of over 16 MiB.
+- A page may come with no length. If it then isn't whole JSON, it counts as a broken connection.
 - A 429, or a 503 with Retry-After, pauses all cards for the time that it gives, up to a day, or else for one `--per`. Their answers wait too. If the pause can't be saved, it still holds for this run, and the card that was refused is `unavailable`.
 - After a restart, the last period's requests count as if they'd just been made, and a pause goes on for the rest of its time. If the clock has been put back to before the pause began, it begins again, once.
 - A request that had its turn when the worker was killed counts at the next start, however much later that is.

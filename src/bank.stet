@@ -99,11 +99,18 @@ fn Bank.request(self, card: Card, days: Days, number: Int) -> web.Response? {
     address(card, days, number),
     // Without `:once`, the client would send it again by itself if the connection closed. Without
     // `truncate_body`, a refusal whose body broke off would lose its Retry-After.
-    web.Request { effect: :once, truncate_body: true },
+    web.Request { effect: :once, truncate_body: true, allow_close_delimited: true },
   )
   if sent is :response(response) { @obey(response) }
   @pace.end_turn()
-  if take sent is :response(response) { response } else { none }
+  if take sent is :response(response) and not is_broken_page(response) { response } else { none }
+}
+
+// A page with no length ends when the connection closes, so only its JSON shows if it's whole.
+fn is_broken_page(response: web.Response) -> Bool {
+  if response.status != 200 or not response.maybe_truncated { return false }
+  _ = response.json() catch _ { return true }
+  false
 }
 
 fn address(card: Card, days: Days, number: Int) -> Url {
