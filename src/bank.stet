@@ -92,7 +92,11 @@ fn Bank.request(self, card: Card, days: Days, number: Int) -> web.Response? {
   }
 
   claim before web.Client.send(_, _, call) { call.effect is :once and call.max_redirects == 0 }
-  claim if succeeds and result is some(refusal) and refusal.status == 429 { Pace.pause returned _ }
+  claim if succeeds {
+    after web.Client.send(_, _, _) returned :response(came) {
+      came.status != 429 or Pace.pause returned _
+    }
+  }
 
   @pace.take_turn()
   sent = @api.send(

@@ -20,6 +20,10 @@ pub fn Schedule.days_to_download(self, feed: Feed, now: Moment) -> Days {
   // No pending purchase is left behind, where it would be counted beside its final entry forever.
   claim every _, entry in feed.statement { entry.status is :posted or result.first <= entry.date }
 
+  // No day is skipped between the last download and this one.
+  claim if feed.history.as_of is some(as_of) and as_of <= now { result.first <= time.date(as_of) }
+  claim result.last >= time.date(now)
+
   today = time.date(now)
   var first = match feed.history.as_of {
     none => days_before(today, @history_days)

@@ -199,6 +199,10 @@ fn Worker.bring_up_to_date(self, card: Card, may_download: Bool) -> Outcome? {
 
   claim if succeeds and may_download { result is not none }
   claim if not may_download { Worker.download never called }
+  claim if succeeds and result is some(:current(source)) {
+    (last Worker.fresh_feed returned some(fresh) and identical(fresh, source))
+      or (last Worker.download returned :current(saved) and identical(saved, source))
+  }
 
   // The feed is loaded again after the wait, so that a long line of cards holds no memory.
   if @fresh_feed(card) is some(source) { return :current(source) }
@@ -207,6 +211,14 @@ fn Worker.bring_up_to_date(self, card: Card, may_download: Bool) -> Outcome? {
 }
 
 fn Worker.fresh_feed(self, card: Card) -> Feed? {
+  // A feed is called current without asking the bank only if its last download is recent.
+  claim if succeeds and result is some(source) {
+    source.history.as_of is some(as_of)
+      and last Clock.now returned now
+      and as_of <= now
+      and now - as_of < @schedule.fresh_for
+  }
+
   source = @store.load(card)
   if @schedule.is_fresh(source, Clock.now()) { source } else { none }
 }
@@ -229,6 +241,11 @@ fn Worker.download(self, card: Card) -> Outcome {
   claim before Store.load(_, loaded) { loaded == card }
   claim before Bank.download(_, asked, days) {
     asked == card and last Store.load returned seen and reaches_every_pending(days, seen)
+  }
+
+  // They're the schedule's days for that feed, at the time that's recorded as the download's.
+  claim before Feed.record(seen, recorded, at) {
+    recorded.days == @schedule.days_to_download(seen, at)
   }
 
   claim before Feed.record(seen, recorded, _) {
