@@ -4,9 +4,11 @@
 SPEC.md is a brief, so these were decided here. The owner should confirm them.
 - **What does the old system's interface look like?** It's taken to be HTTP, with numbered pages that each give the whole list's size, and to answer for every day that it's asked about. A system that silently left out old days would make their entries look removed.
 - **How do apps reach the worker?** The bank's gateway is taken to pass their requests to standard input, and to have checked already that the app may see the card. The worker checks no consent.
-- **What does "reproduces the latest complete download" mean for older days?** A download covers a range of days. Inside it, the feed matches the download exactly. Outside it, entries stay as they were last seen.
-- **Should a link reach across downloads?** If a pending purchase vanishes in one download and its final entry comes only in a later one, apps get a removal and then an addition with a new id. The same goes if the bank lists both for a while.
-- **Are the limits for linking right for this bank?** Those below, and the filler words in src/merchant.stet, weren't tuned on real statements.
+- **What does "reproduces the latest complete download" mean for older days?** A download covers a range of days. Inside it, the feed matches the download exactly. Outside it, entries stay as they were last seen. So an entry that the bank dates before the overlap is never seen, and one whose date it corrects from before the overlap to inside it is there twice. Days are also skipped if the clock was fast by more than the overlap at the last download, and has passed that date since. A longer `--overlap-days` or an occasional full download would help, and cost requests.
+- **Should a link reach across downloads?** If a pending purchase vanishes in one download and its final entry comes only in a later one, apps get a removal and then an addition with a new id. The same goes if the bank lists both for a while, and the final entry may then be linked to another hold at that merchant that has just been dropped.
+- **Are the limits for linking right for this bank?** Those below, and the filler words in src/merchant.stet, weren't tuned on real statements. They take CVS for CANVAS CAFE, UBER for UBER EATS, and Hindi or Thai names that differ only in their marks for each other. They leave the same fare on two days unlinked if both post at once, and POS 12 CAFE apart from CAFE.
+- **Should a card whose download failed wait before it's tried again?** It doesn't, so an app that keeps asking about a closed card can take its share of the allowance each time. A wait would save requests, and keep a card `stale` for longer.
+- **May the bank now and then get a request too soon?** README.md lists the cases that break rule 5. The likeliest, a request that's slow to reach the bank, would go if each request counted until a period after its reply. That would leave some of the allowance unused.
 
 ## Rules that must always hold
 1. If I apply the changes that I'm sent, I have exactly what the bank listed in the latest complete download, however long I've been away.
@@ -40,6 +42,7 @@ SPEC.md is a brief, so these were decided here. The owner should confirm them.
 
 ## Requests and files
 - A card's name is 1 to 128 ASCII letters, digits, hyphens or underscores. A request with an unknown field is invalid, and blank lines are skipped.
+- Any number of cards may wait for the bank, and none is turned away. Their requests are held in memory.
 - An answer has at most one change for each id, with removals first. What came and went since the app's cursor is left out.
 - Cursors never expire, so a card's file keeps every change.
 - One worker uses a folder at a time. A damaged card file is left as it is, and that card is `unavailable`. A damaged requests.json stops the worker from starting, and may be deleted.
