@@ -26,7 +26,7 @@ SPEC.md is a brief, so these were decided here. The owner should confirm them.
 - A name begins after any numbers of four digits or more, such as 01/05 or XX4411. Its first word counts even if it has digits, as in 1PASSWORD or 76, and later words with digits are ignored.
 - Each side has to be the other's only candidate. Equal amounts are settled first, and then the rest.
 - Identical purchases are linked one for one if as many arrive as leave, and otherwise not at all.
-- A final entry that the bank corrects is a removal and an addition. So a new entry isn't linked if a final one at that merchant, dated within 10 days of it, went in the same download.
+- A final entry that the bank corrects is a removal and an addition. So a new entry isn't linked if a final one at that merchant went in the same download.
 - If one of several identical entries goes, it's the one with the highest id. Ids are for one card, and aren't used again.
 
 ## Downloads

@@ -29,7 +29,7 @@ pub fn propose(seen: Statement, listed: [Entry]) -> List<Id?> {
 
   unmatched.retain((_, twins) => not twins.is_empty())
   var gone = unmatched.map((entry, twins) => Group(entry, twins.map(id => id)))
-  withdrawn = gone.filter(group => group.entry.status is :posted)
+  withdrawn = gone.filter(group => group.entry.status is :posted).map(group => group.name)
   gone.retain(group => group.entry.status is :pending)
   var arrived = unexplained.map((entry, positions) => Group(entry, positions.map(at => Int(at))))
 
@@ -50,19 +50,14 @@ fn Group.new(entry: Entry, take members: List<Int>) -> Group {
   Group { entry, name: merchant.Name(entry.merchant), members }
 }
 
-// A correction may move the date either way, and change the amount to anything.
-fn Group.may_correct(self, final: Group) -> Bool {
-  time.days_between(final.entry.date, @entry.date).abs() <= max_days_late
-    and @name.matches(final.name)
-}
-
 // Links each group that has just one candidate, if it's also that candidate's only one, and both
 // have as many members. Anything else is doubtful, and so is a candidate that may be a correction
-// of a final entry that was `withdrawn`. Returns the pairs of members, and removes them.
+// of a final entry. `withdrawn` has the merchants of those that went. Returns the pairs of members,
+// and removes them.
 fn take_clear_links(
   edit gone: List<Group>,
   edit arrived: List<Group>,
-  withdrawn: [Group],
+  withdrawn: [merchant.Name],
   max_percent: Percent,
 ) -> List<(Id, Int)> {
   var only_candidate = List<Size?>(), rival_counts = List.filled(arrived.size, 0)
@@ -84,7 +79,9 @@ fn take_clear_links(
     at = only_candidate[index] else continue
     edit later = arrived[at]
     if rival_counts[at] > 1 or earlier.members.size != later.members.size { continue }
-    if withdrawn.any(final => later.may_correct(final)) { continue }
+
+    // A correction may change the date and the amount to anything.
+    if withdrawn.any(name => name.matches(later.name)) { continue }
     for member, id in earlier.members { links.push((id, later.members[member])) }
     earlier.members.clear()
     later.members.clear()

@@ -49,6 +49,11 @@ test "a correction is noticed however much the amount changes" {
   expect links(seen, [posted(7, 910, "Diner")]) == [0]
 }
 
+test "a correction is noticed however far the date seems to move" {
+  seen = [pending(16, 1000, "Diner"), posted(15, 1000, "Diner"), posted(16, 1000, "Diner")]
+  expect links(seen, [posted(16, 1000, "Diner"), posted(26, 700, "Diner")]) == [3, 0]
+}
+
 test "a final entry that's unchanged, or that went at another merchant, raises no doubt" {
   lunch = posted(5, 2000, "Diner")
   seen = [lunch, pending(5, 2100, "DINER"), posted(5, 2400, "Books")]
@@ -138,9 +143,7 @@ fn model_links(seen: [Entry], listed: [Entry]) -> List<Int> {
       source = sources.first() else continue
       targets = arrived.filter(other => is_candidate(seen[source], listed[other], is_exact))
       may_be_correction = gone.map(index => seen[index]).any(entry => {
-        entry.status is :posted
-          and entry.merchant == listed[at].merchant
-          and -10 <= time.days_between(entry.date, listed[at].date) <= 10
+        entry.status is :posted and entry.merchant == listed[at].merchant
       })
 
       if sources.all(index => seen[index] == seen[source])
