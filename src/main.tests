@@ -1,6 +1,7 @@
 // These tests run the real main against a fake bank, on a simulated disk, network and clock. Each
 // begins on 2027-03-01, which is day 1.
 import json
+import sim { FaultKind }
 import server/scenarios {
   CommandResult, FakeResponse, PeerRequest, Peers, HostProcess, becomes_true, set_disk_fault,
   move_clock, peer_address, power_loss, read_file, run_command, set_peer, start_command, wait,
@@ -543,8 +544,24 @@ fn App.apply_whole_lines(edit self, output: Str) {
   }
 }
 
+// One simulation has too few runs for every fault, so the kinds are split among several. The first
+// two have every fault between them. If stet calls one of those partly tested, split it again.
+type FaultGroup = stops | all_but_stops | kills_and_errors | kills_and_the_rest
+
+fn FaultGroup.simulate(self, work: fn() -> CommandResult) -> CommandResult {
+  stops: [FaultKind] = [:crash, :power_loss]
+  match self {
+    :stops => simulate(only: stops, work)
+    :all_but_stops => simulate(except: stops, work)
+    // Some runs have several faults, and these let a kill come with the others.
+    :kills_and_errors => simulate(only: [:crash, :error], work)
+    :kills_and_the_rest => simulate(except: [:power_loss, :error], work)
+  }
+}
+
 test "whatever fails, apps hold a complete download, and their cursors outlast a power cut" {
   set_time_limit(120s)
+  faults = each(FaultGroup.all)
   with_bank(() => {
     var apps = [App {}, App { name: "ledgerly", card: "amex" }]
     for edit app in apps {
@@ -559,7 +576,7 @@ test "whatever fails, apps hold a complete download, and their cursors outlast a
     for is_faulty in [true, false] {
       input = apps.map(app => app.request()).join("")
       run = if is_faulty {
-        simulate(() => run_command("state", input: input))
+        faults.simulate(() => run_command("state", input: input))
       } else {
         run_command("state", input: input)
       }
