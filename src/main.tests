@@ -155,6 +155,33 @@ test "a hold that posts long after the overlap and the history have passed it is
   })
 }
 
+test "a short name keeps its id at its own merchant, and isn't taken for a longer word" {
+  (hold_name, final_name, is_linked) = each(
+    ("CVS", "CANVAS CAFE", false),
+    ("DHL", "DAHLIA FLORIST", false),
+    ("CANVAS", "CVS PHARMACY", false),
+    ("CVS", "CVS PHARMACY", true),
+    ("AMZN", "Amazon", true),
+    ("WHOLE FDS MKT", "Whole Foods Market", true),
+  )
+  with_bank(() => {
+    var app = App {}
+    Peers.cards["visa"] = [pending(-2, 1000, hold_name)]
+    _ = app.refresh()
+
+    wait(1h)
+    final = posted(0, 1200, final_name)
+    Peers.cards["visa"] = [final]
+    expected: List<Change> = if is_linked {
+      [:changed(Row { id: 1, entry: final })]
+    } else {
+      [:removed(Removal { id: 1 }), :added(Row { id: 2, entry: final })]
+    }
+
+    expect app.refresh() == expected
+  })
+}
+
 test "a recent download answers without the bank, even in another run" {
   with_bank(() => {
     var first = App {}, second = App { name: "ledgerly" }
