@@ -52,7 +52,8 @@ fn wordings(merchant: Str) -> List<Text> {
 
 const merchants: List<Text> = [
   "CAFE", "OAKLAND ZOO", "ELEVEN MADISON", "7-ELEVEN", "76", "O2", "3M", "1PASSWORD", "241PIZZA",
-  "99 RANCH", "RANCH HOUSE", "24/7 FITNESS", "MOTEL 6", "COSTCO0456", "STARBUCKS0123",
+  "99 RANCH", "RANCH HOUSE", "24/7 FITNESS", "MOTEL 6", "COSTCO0456", "STARBUCKS0123", "CVS",
+  "CANVAS CAFE", "DHL", "DAHLIA FLORIST",
 ]
 
 test "however two purchases are worded, they match just if they're at the same merchant" {
@@ -62,4 +63,27 @@ test "however two purchases are worded, they match just if they're at the same m
     name = Name(wording)
     expect others.all(other => name.matches(other) == (first == second))
   }
+}
+
+// Each way to leave characters out of a word, apart from its first.
+fn shortenings(word: Str) -> List<Text> {
+  var found: List<Text> = [word[..1]]
+  for c in word[1..].chars { found += found.map(start => "{start}{c}") }
+  found.filter(short => short != word)
+}
+
+test "however a name's first word is shortened, under four letters don't stand for it" {
+  word = each("CANVAS", "DAHLIA", "AMAZON", "MARKET", "BART", "BAR", "241PIZZA", "B2BOX")
+  for short in shortenings(word) {
+    if short.bytes.count(byte => byte.is_letter()) >= 4 { continue }
+    for (start, end) in [("", ""), ("POS ", ""), ("0105 ", ""), ("", " OAKLAND")] {
+      expect not is_same("{start}{short}{end}", "{word} OAKLAND")
+      expect not is_same("{start}{word}{end}", "{short} OAKLAND")
+    }
+  }
+}
+
+test "four letters may stand for a first word, and three for a later one" {
+  (first, second) = each(("CNVS", "CANVAS CAFE"), ("MRKT", "MARKET"), ("CITY MKT", "CITY MARKET"))
+  expect is_same(first, second) and is_same(second, first)
 }
