@@ -6,7 +6,7 @@ SPEC.md is a brief, so these were decided here. The owner should confirm them.
 - **How do apps reach the worker?** The bank's gateway is taken to pass their requests to standard input, and to have checked already that the app may see the card. The worker checks no consent.
 - **What does "reproduces the latest complete download" mean for older days?** A download covers a range of days. Inside it, the feed matches the download exactly. Outside it, entries stay as they were last seen. So an entry that the bank dates before the overlap is never seen, and one whose date it corrects from before the overlap to inside it is there twice. Days are also skipped if the clock was fast by more than the overlap at the last download, and has passed that date since. A longer `--overlap-days` or an occasional full download would help, and cost requests.
 - **Should a link reach across downloads?** If a pending purchase vanishes in one download and its final entry comes only in a later one, apps get a removal and then an addition with a new id. The same goes if the bank lists both for a while, and the final entry may then be linked to another hold at that merchant that has just been dropped.
-- **Are the limits for linking right for this bank?** Those below, and the filler words in src/merchant.stet, weren't tuned on real statements. They take CVS for CANVAS CAFE, UBER for UBER EATS, and Hindi or Thai names that differ only in their marks for each other. They leave the same fare on two days unlinked if both post at once, and POS 12 CAFE apart from CAFE.
+- **Are the limits for linking right for this bank?** Those below, and the filler words in src/merchant.stet, weren't tuned on real statements. They take UBER for UBER EATS, and Hindi or Thai names that differ only in their marks for each other. They leave the same fare on two days unlinked if both post at once, and POS 12 CAFE apart from CAFE.
 - **Should a card whose download failed wait before it's tried again?** It doesn't, so an app that keeps asking about a closed card can take its share of the allowance each time. A wait would save requests, and keep a card `stale` for longer.
 - **May the bank now and then get a request too soon?** README.md lists the cases that break rule 5. The likeliest, a request that's slow to reach the bank, would go if each request counted until a period after its reply. That would leave some of the allowance unused.
 
@@ -22,7 +22,8 @@ SPEC.md is a brief, so these were decided here. The owner should confirm them.
 - A pending purchase is linked only if it's no longer listed, and only to an entry that's new in the same download.
 - A final entry may be dated from 1 day before it to 10 days after. One that's still pending has to have the same date.
 - The amount may differ by up to 30% of the pending one, and never changes sign.
-- One merchant name has to begin the other. Case, accents, punctuation and filler such as "POS" or "SQ" are ignored. A word may be abbreviated, as in AMZN, and a name of ten letters or more may be cut off in a word.
+- One merchant name has to begin the other. Case, accents, punctuation and filler such as "POS" or "SQ" are ignored. A name of ten letters or more may be cut off in a word.
+- A word may be abbreviated, as in WHOLE FDS MKT. A name's first word counts as an abbreviation only if it has four letters or more, as AMZN has and CVS hasn't. Digits aren't letters.
 - A name begins after any numbers of four digits or more, such as 01/05 or XX4411. Its first word counts even if it has digits, as in 1PASSWORD or 76, and later words with digits are ignored.
 - Each side has to be the other's only candidate. Equal amounts are settled first, and then the rest.
 - Identical purchases are linked one for one if as many arrive as leave, and otherwise not at all.

@@ -16,6 +16,9 @@ const shortest_cut_name = 10
 // A number with fewer digits than this may be a name, as in 76 or 99 RANCH.
 const shortest_reference = 4
 
+// A first word with fewer letters than this is a name of its own: CVS isn't short for CANVAS.
+const shortest_first_abbreviation = 4
+
 // The words of a description that tell merchants apart, in lower case and without accents.
 pub type Name { words: List<Text> }
 
@@ -61,8 +64,14 @@ fn begins(short: [Text], long: [Text]) -> Bool {
 
 fn begins_by_words(short: [Text], long: [Text]) -> Bool {
   short.size <= long.size and every at, word in short {
-    word == long[at] or abbreviates(word, long[at]) or abbreviates(long[at], word)
+    word == long[at] or stands_for(word, long[at], at) or stands_for(long[at], word, at)
   }
+}
+
+// `position` is where both words are in their names.
+fn stands_for(short: Str, word: Str, position: Size) -> Bool {
+  (position > 0 or short.bytes.count(byte => byte.is_letter()) >= shortest_first_abbreviation)
+    and abbreviates(short, word)
 }
 
 // Ignores the spaces, so that WAL-MART begins WALMART SUPERCENTER.
