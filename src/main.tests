@@ -11,7 +11,7 @@ import ./changes { Change, Id, Removal, Row }
 import ./entry { Entry }
 import ./messages { Answer, Request, Update }
 import ./pages { Page }
-import ./samples { pending, posted }
+import ./samples { day, pending, posted }
 
 with scenarios
 
@@ -25,6 +25,7 @@ shared type FakeBank {
   // After this many requests in all, the visa card's list changes to this.
   upcoming: (Int, List<Entry>)? = none,
   requests: List<Moment> = [],
+  asked_from: Text = "",      // The first day of the latest request.
   pauses: List<Moment> = [],  // When it answered 429.
 }
 
@@ -34,6 +35,7 @@ FakeBank is Peers {
   fn respond(edit self, request: PeerRequest) -> FakeResponse {
     if @upcoming is some((after, listed)) and @requests.size == after { @cards["visa"] = listed }
     @requests.push(request.at)
+    @asked_from = request.query["from"]
     expect request.header("authorization") == "Bearer placeholder-token"
     if @refusals.pop() is some(refusal) {
       if refusal.status == 429 { @pauses.push(request.at) }
@@ -101,6 +103,21 @@ fn App.refresh(edit self) -> List<Change> {
   expect run.exit_code == 0
   @apply(update)
   update.changes
+}
+
+// Asks a worker that's running, and applies the answer if it has changes.
+fn App.ask(edit self, process: HostProcess) -> Answer {
+  earlier = process.stdout().size
+  process.type_text(@request())
+  expect becomes_true(10m, () => process.stdout().size > earlier)
+  [answer] = answers_in(process.stdout()[earlier..]) else panic("not one answer")
+  if answer is :current(update) | :stale(update) { @apply(update) }
+  answer
+}
+
+fn finish(process: HostProcess) {
+  process.close_input()
+  expect process.wait_for_exit(1m) is some(0 | 1)
 }
 
 fn answers_in(output: Str) -> List<Answer> {
@@ -219,6 +236,41 @@ test "a download that fails partway removes nothing, and the next one catches up
 
     Peers.broken_page = none
     expect app.refresh().size == 3 and app.holds(wednesday())
+  })
+}
+
+// ## Full downloads
+
+fn was_asked_from(first: Int) -> Bool { Peers.asked_from == "{day(first)}" }
+
+test "a charge that was moved and one that was listed late are put right after a week" {
+  with_bank(() => {
+    move_clock(-24h)  // It's day 0.
+    var app = App {}
+    Peers.cards["visa"] = [posted(-20, 8000, "Hotel")]
+    first_run = start_command("state --fresh-for 0s")
+    expect app.ask(first_run) is :current(_) and app.held.keys() == [1]
+
+    (hotel, florist) = (posted(-10, 8000, "Hotel"), posted(-30, 3000, "Florist"))
+    Peers.cards["visa"] = [hotel, florist]
+    wait(24h)
+    expect app.ask(first_run) is :current(update)
+      and update.changes == [:added(Row { id: 2, entry: hotel })]
+    expect was_asked_from(-14)
+    finish(first_run)
+
+    second_run = start_command("state --fresh-for 0s")
+    wait(144h)
+    Peers.refusals = [FakeResponse { status: 404 }]
+    expect app.ask(second_run) is :stale(update) and update.changes.is_empty()
+    expect was_asked_from(-83)
+
+    expect app.ask(second_run) is :current(update)
+      and update.changes == [:removed(Removal { id: 1 }), :added(Row { id: 3, entry: florist })]
+    expect was_asked_from(-83)
+
+    expect app.ask(second_run) is :current(_) and was_asked_from(-7)
+    finish(second_run)
   })
 }
 
