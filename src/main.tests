@@ -2,6 +2,7 @@
 // begins on 2027-03-01, which is day 1.
 import json
 import sim { FaultKind }
+import time
 import server/scenarios {
   CommandResult, FakeResponse, PeerRequest, Peers, HostProcess, becomes_true, set_disk_fault,
   move_clock, peer_address, power_loss, read_file, run_command, set_peer, start_command, wait,
@@ -272,6 +273,62 @@ test "a charge that was moved and one that was listed late are put right after a
     expect app.ask(second_run) is :current(_) and was_asked_from(-7)
     finish(second_run)
   })
+}
+
+type Age = Int where 0 <= it <= 100
+type Gap = Int where 0 <= it <= 10
+
+// What the bank does to its books. Ages are in days, and it changes its oldest listing.
+type Revision = nothing | list_late(Age) | redate(Age) | reprice | withdraw
+
+// The bank revises, some days pass, and the app asks.
+data Round { revision: Revision, days: Gap, is_refused: Bool }
+type Rounds = List<Round> where it.size <= 6
+
+fn revise(edit listed: List<Entry>, revision: Revision, today: Int) {
+  match revision {
+    :list_late(age) => listed.push(posted(today - age, 3000, "Florist"))
+    _ if listed.is_empty() => {}
+    :nothing => {}
+    :redate(age) => listed[0].date = day(today - age)
+    :reprice => listed[0].amount += 1
+    :withdraw => _ = listed.remove(0)
+  }
+}
+
+test "whatever the bank revises, a week later the app has just what it lists" (rounds: Rounds) {
+  set_time_limit(120s)
+  with_bank(() => {
+    var app = App {}, today = 1, revised_on = 1
+    var listed: List<Entry> = [posted(-20, 8000, "Hotel"), posted(-70, 9900, "Gym")]
+    Peers.cards["visa"] = listed
+    _ = app.refresh()
+
+    for round in rounds + List.filled(2, Round { revision: :nothing, days: 4, is_refused: false }) {
+      revise(edit listed, round.revision, today)
+      if listed != Peers.cards["visa"] { revised_on = today }
+      Peers.cards["visa"] = listed
+      move_clock(24h * round.days + 5m)
+      today += round.days
+
+      if round.is_refused {
+        Peers.refusals = [FakeResponse { status: 404 }]
+        saved = read_file("state/cards/visa.json")
+        expect run_command("state", input: app.request()).exit_code == 1
+        expect read_file("state/cards/visa.json") == saved
+        continue
+      }
+
+      _ = app.refresh()
+      if today - revised_on >= 7 {
+        expect since(day(today - 90), app.held.values()) == since(day(today - 90), listed)
+      }
+    }
+  })
+}
+
+fn since(first: time.Date, entries: [Entry]) -> List<Text> {
+  entries.filter(entry => entry.date >= first).map(entry => json.encode(entry)).sorted()
 }
 
 // ## Several things at once
