@@ -4,16 +4,15 @@
 SPEC.md is a brief, so these were decided here. The owner should confirm them.
 - **What does the old system's interface look like?** It's taken to be HTTP, with numbered pages that each give the whole list's size, and to answer for every day that it's asked about. A system that silently left out old days would make their entries look removed.
 - **How do apps reach the worker?** The bank's gateway is taken to pass their requests to standard input, and to have checked already that the app may see the card. The worker checks no consent.
-- **What does "reproduces the latest complete download" mean for older days?** A download covers a range of days. Inside it, the feed matches the download exactly. Outside it, entries stay as they were last seen. So an entry that the bank dates before the overlap is never seen, and one whose date it corrects from before the overlap to inside it is there twice. Days are also skipped if the clock was fast by more than the overlap at the last download, and has passed that date since. A longer `--overlap-days` or an occasional full download would help, and cost requests.
 - **Should a link reach across downloads?** If a pending purchase vanishes in one download and its final entry comes only in a later one, apps get a removal and then an addition with a new id. The same goes if the bank lists both for a while, and the final entry may then be linked to another hold at that merchant that has just been dropped.
 - **Are the limits for linking right for this bank?** Those below, and the filler words in src/merchant.stet, weren't tuned on real statements. They take UBER for UBER EATS, and Hindi or Thai names that differ only in their marks for each other. They leave the same fare on two days unlinked if both post at once, and POS 12 CAFE apart from CAFE.
 - **Should a card whose download failed wait before it's tried again?** It doesn't, so an app that keeps asking about a closed card can take its share of the allowance each time. A wait would save requests, and keep a card `stale` for longer.
 - **May the bank now and then get a request too soon?** README.md lists the cases that break rule 5. The likeliest, a request that's slow to reach the bank, would go if each request counted until a period after its reply. That would leave some of the allowance unused.
 
 ## Rules that must always hold
-1. If I apply the changes that I'm sent, I have exactly what the bank listed in the latest complete download, however long I've been away.
-2. Two purchases that look identical stay two, and one purchase never becomes two.
-3. A download that failed partway, or whose pages moved while they were read, never changes my feed.
+1. If I apply the changes that I'm sent, I have exactly what the bank listed in the latest complete download, however long I've been away. Days outside it stay as they were last seen.
+2. Two purchases that look identical stay two, and one purchase never becomes two on the days of a download.
+3. A download that failed partway, or whose pages moved while they were read, never changes my feed. If it was a full one, the next is full too.
 4. A pending purchase keeps its id when it clearly comes back as a final one. If there's doubt, the two are left separate, and a final entry never turns into another.
 5. However often apps ask, the bank gets no more requests than it allows.
 6. Every request gets one answer, and what I've been told survives a crash.
@@ -31,7 +30,8 @@ SPEC.md is a brief, so these were decided here. The owner should confirm them.
 - If one of several identical entries goes, it's the one with the highest id. Ids are for one card, and aren't used again.
 
 ## Downloads
-- The first goes back `--history-days`. Later ones begin `--overlap-days` before the last download or the oldest pending purchase, whichever is earlier. All end tomorrow, by UTC.
+- An ordinary one begins `--overlap-days` before the last download or the oldest pending purchase, whichever is earlier. A full one goes back `--history-days`, or further where an ordinary one would. All end tomorrow, by UTC.
+- A card's first download is full. So is a later one if the last complete full one began at least `--full-every` ago, is dated in the future or isn't known. That outlasts a restart. An ordinary one doesn't count as full, however far back it goes.
 - A request is answered without the bank if the last download began less than `--fresh-for` ago. One that comes during a download shares it.
 - If the last download is dated in the future, the clock was wrong, so the history is downloaded again.
 - A list of n pages takes 2n − 1 requests. If it changes meanwhile, it's read again, up to three times in all.

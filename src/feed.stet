@@ -16,7 +16,8 @@ pub type Card = Text
 // All that has to be saved of a feed.
 pub data History {
   card: Card,
-  as_of: Moment? = none,  // When the latest complete download began.
+  as_of: Moment? = none,       // When the latest complete download began.
+  full_as_of: Moment? = none,  // When the latest complete one that was full began, if that's known.
   log: List<Change> = [],
   next_id: Id = 1,
   // For each size that the log has had after a download, a checksum of the card and of the log up
@@ -54,7 +55,7 @@ pub fn Feed.restore(take history: History) -> Feed? {
 pub proof fn is_restorable(feed: Feed) { claim Feed.restore(feed.history) is not none }
 
 // Adds whatever the download shows to have changed.
-pub fn Feed.record(edit self, download: Download, began: Moment) {
+pub fn Feed.record(edit self, download: Download, began: Moment, is_full: Bool) {
   // The statement reproduces the download, with as many copies of each entry as it lists.
   claim every entry: Entry {
     if download.days.first <= entry.date <= download.days.last {
@@ -87,6 +88,7 @@ pub fn Feed.record(edit self, download: Download, began: Moment) {
   }
 
   claim @history.card == old @history.card and @history.as_of == began
+  claim @history.full_as_of == if is_full { began } else { old @history.full_as_of }
 
   cursor = @cursor()
   var next_id = @history.next_id
@@ -102,6 +104,7 @@ pub fn Feed.record(edit self, download: Download, began: Moment) {
 
   @statement = after
   @history.as_of = began
+  if is_full { @history.full_as_of = began }
   @history.next_id = next_id
   @history.log.extend(news)
   if not news.is_empty() {

@@ -1,7 +1,9 @@
 import ./changes { Removal, Row }
 import ./samples { day, download, pending, posted }
 
-fn Feed.see(edit self, listed: [Entry]) { @record(download(1, 31, listed), day(31).start_of_day()) }
+fn Feed.see(edit self, listed: [Entry]) {
+  @record(download(1, 31, listed), day(31).start_of_day(), is_full: true)
+}
 
 fn Feed.since(self, cursor: Str) -> List<Change>? { @changes_since(try @position_of(cursor)) }
 

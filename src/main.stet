@@ -20,7 +20,8 @@ claim never uses store.Store.save except [Worker.download]
 data Options {
   folder: cli.File,             // where the feeds are kept
   fresh_for: Duration = 5m,     // how long a download goes on answering requests
-  history_days: DayCount = 90,  // how far back a card's first download goes
+  full_every: Duration = 168h,  // how long until a card's next download is a full one
+  history_days: DayCount = 90,  // how far back a full download goes, such as a card's first
   overlap_days: DayCount = 14,  // how many days each later download looks at again
   downloads: Count = 4,         // how many cards to download at once
   requests: Count = 30,         // how many requests the bank allows in each period
@@ -31,7 +32,10 @@ type Count = Int where 1 <= it <= 1_000_000
 type Period = Duration where 1ms <= it <= 744h
 
 Options is cli.Cli {
-  folder as "FOLDER", fresh_for as "--fresh-for DURATION", per as "--per DURATION"
+  folder as "FOLDER",
+  fresh_for as "--fresh-for DURATION",
+  full_every as "--full-every DURATION",
+  per as "--per DURATION"
 }
 
 fn main() -> u8 {
@@ -48,12 +52,12 @@ fn main() -> u8 {
     return io.report(2, "statement-feed: {e}")
   }
 
-  Options { fresh_for, history_days, overlap_days, .. } = options
+  Options { fresh_for, full_every, history_days, overlap_days, .. } = options
   limit = rate_limit.WindowLimit { n: options.requests, per: options.per }
   all_current = Worker {
     bank: Bank(api, Pace { limit, file: feeds.requests_file() }),
     store: feeds,
-    schedule: Schedule { fresh_for, history_days, overlap_days },
+    schedule: Schedule { fresh_for, full_every, history_days, overlap_days },
     max_downloads: options.downloads,
   }.run() catch e {
     return match e {

@@ -275,6 +275,41 @@ test "a charge that was moved and one that was listed late are put right after a
   })
 }
 
+test "--full-every says which downloads are full, across restarts, and never starts one" {
+  (option, first_days) = each(
+    ("0s", [-89, -89, -89, -89]),
+    ("90m", [-89, -13, -89, -13]),
+    ("168h", [-89, -13, -13, -13]),
+  )
+  with_bank(() => {
+    Peers.cards["visa"] = []
+    for earlier, first in first_days {
+      for _ in 0..2 {
+        expect run_command("state --full-every {option}", input: App {}.request()).exit_code == 0
+        expect was_asked_from(first) and Peers.requests.size == earlier + 1
+      }
+
+      wait(1h)
+    }
+  })
+}
+
+test "a card's file from before full downloads is still read, and its next download is full" {
+  with_bank(() => {
+    expect run_command("state") == CommandResult {}
+    write_file("state/cards/visa.json", `{"card":"visa","as_of":"` + "{Clock.now()}" + `"}`)
+    var app = App {}
+    Peers.cards["visa"] = monday()
+    expect app.refresh().is_empty() and Peers.requests.is_empty()
+
+    for first in [-89, -13] {
+      wait(1h)
+      _ = app.refresh()
+      expect was_asked_from(first) and app.holds(monday())
+    }
+  })
+}
+
 type Age = Int where 0 <= it <= 100
 type Gap = Int where 0 <= it <= 10
 
@@ -882,6 +917,19 @@ test "whatever apps, the bank and the operator do, the rules hold" (steps: Steps
 }
 
 // ## Mistakes
+
+test "--full-every takes a length of time" {
+  (option, complaint) = each(
+    ("--full-every soon", "length"),
+    ("--full-every=-1s", "length"),
+    ("--full-every", "value"),
+    ("--full-every 0s", "BANK_URL"),
+  )
+  scenarios.run(main, autostart: false, () => {
+    run = run_command("feeds {option}")
+    expect run.exit_code == 2 and run.stdout == "" and run.stderr.contains(complaint)
+  })
+}
 
 test "the worker won't start if it can't tell how much of the allowance is left" {
   with_bank(() => {

@@ -2,7 +2,7 @@ import ./samples { day, download, posted }
 
 fn answer_to(line: Str, problem: Text? = none) -> Text {
   var source = Feed("visa")
-  source.record(download(1, 31, [posted(5, 450, "Cafe")]), day(6).start_of_day())
+  source.record(download(1, 31, [posted(5, 450, "Cafe")]), day(6).start_of_day(), is_full: true)
   json.encode(answer(parse_request(line), source, problem)).replace(source.cursor(), "LATEST")
 }
 

@@ -7,13 +7,21 @@ pub type DayCount = Int where 1 <= it <= 36_500
 
 pub data Schedule {
   fresh_for: Duration,     // how long a download goes on answering requests
-  history_days: DayCount,  // how far back a card's first download goes
-  overlap_days: DayCount,  // how far each later one reaches into days that were already seen
+  full_every: Duration,    // how long after a full download the next is due
+  history_days: DayCount,  // how far back a full download goes
+  overlap_days: DayCount,  // how far every download reaches into days that were already seen
 }
 
 // A download that's dated in the future shows that the clock has been wrong, so it isn't trusted.
 pub fn Schedule.is_fresh(self, feed: Feed, now: Moment) -> Bool {
   feed.history.as_of is some(as_of) and as_of <= now and now - as_of < @fresh_for
+}
+
+// Whether a download that begins now is a full one, which puts right any mistakes on older days.
+pub fn Schedule.is_full_due(self, feed: Feed, now: Moment) -> Bool {
+  if feed.history.as_of is none { return true }
+  last_full = feed.history.full_as_of else return true
+  last_full > now or now - last_full >= @full_every
 }
 
 pub fn Schedule.days_to_download(self, feed: Feed, now: Moment) -> Days {
@@ -23,6 +31,11 @@ pub fn Schedule.days_to_download(self, feed: Feed, now: Moment) -> Days {
   // No day is skipped between the last download and this one.
   claim if feed.history.as_of is some(as_of) and as_of <= now { result.first <= time.date(as_of) }
   claim result.last >= time.date(now)
+
+  // No day of the history goes unread for longer than `full_every`.
+  claim @reaches_history(result, now)
+    or (feed.history.full_as_of is some(last_full) and 0s <= now - last_full < @full_every)
+  claim if @is_full_due(feed, now) { @reaches_history(result, now) }
 
   today = time.date(now)
   var first = match feed.history.as_of {
@@ -35,8 +48,14 @@ pub fn Schedule.days_to_download(self, feed: Feed, now: Moment) -> Days {
     if entry.status is :pending { first = min(first, days_before(entry.date, @overlap_days)) }
   }
 
+  if @is_full_due(feed, now) { first = min(first, days_before(today, @history_days)) }
+
   // It may already be tomorrow where the bank is.
   Days { first, last: today.plus_days(1) else panic("the clock is at the end of the calendar") }
+}
+
+pub spec fn Schedule.reaches_history(self, days: Days, now: Moment) -> Bool {
+  time.days_between(days.first, time.date(now)) >= @history_days
 }
 
 fn days_before(date: time.Date, count: DayCount) -> time.Date {

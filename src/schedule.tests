@@ -2,14 +2,14 @@ import ./entry { Entry }
 import ./samples { day, download, pending, posted }
 
 fn usual() -> Schedule {
-  Schedule { fresh_for: 5m, history_days: 90, overlap_days: 14 }
+  Schedule { fresh_for: 5m, full_every: 168h, history_days: 90, overlap_days: 14 }
 }
 
 fn noon(on: Int) -> Moment { day(on).start_of_day() + 12h }
 
 fn seen_on(on: Int, listed: [Entry]) -> Feed {
   var feed = Feed("visa")
-  feed.record(download(1, on, listed), noon(on))
+  feed.record(download(1, on, listed), noon(on), is_full: true)
   feed
 }
 
@@ -22,6 +22,7 @@ test "the first download covers the history, up to tomorrow" {
 test "a later download overlaps the last one, however long ago that was" {
   feed = seen_on(100, [posted(20, 450, "Cafe")])
   expect usual().days_to_download(feed, noon(100)) == days(86, 101)
+  expect usual().days_to_download(feed, noon(106)) == days(86, 107)
   expect usual().days_to_download(feed, noon(400)) == days(86, 401)
 }
 
@@ -40,4 +41,24 @@ test "after the clock is put back, the whole history is downloaded again" {
   feed = seen_on(5000, [])
   expect not usual().is_fresh(feed, noon(100))
   expect usual().days_to_download(feed, noon(100)) == days(10, 101)
+}
+
+test "a full download is due just when the time is up, however many ordinary ones came between" {
+  var feed = seen_on(100, [])
+  feed.record(download(86, 106, []), noon(106), is_full: false)
+  expect usual().days_to_download(feed, noon(107) - 1ms) == days(92, 108)
+  expect usual().days_to_download(feed, noon(107)) == days(17, 108)
+}
+
+test "a full download is due if the last is dated in the future, though a later download isn't" {
+  var feed = seen_on(5000, [])
+  feed.record(download(86, 100, []), noon(100), is_full: false)
+  expect usual().days_to_download(feed, noon(101)) == days(11, 102)
+}
+
+test "a full download goes as far back as an ordinary one would" {
+  feed = seen_on(100, [pending(5, 30_000, "Hotel")])
+  expect usual().days_to_download(feed, noon(107)) == days(-9, 108)
+  expect Schedule { ..usual(), history_days: 3 }.days_to_download(seen_on(100, []), noon(107))
+    == days(86, 108)
 }
