@@ -366,6 +366,39 @@ fn since(first: time.Date, entries: [Entry]) -> List<Text> {
   entries.filter(entry => entry.date >= first).map(entry => json.encode(entry)).sorted()
 }
 
+// ## Failing cards
+
+test "a closed card is tried once in each --fresh-for, and other cards go on" {
+  (options, requests_for_closed) = each(("", 1), ("--fresh-for 0s", 3))
+  with_bank(() => {
+    var closed = App { card: "closed" }, other = App {}
+    Peers.cards["visa"] = []
+    process = start_command("state {options}")
+    refused = Answer.stale(Update {
+      app: "penny",
+      card: "closed",
+      problem: "the bank answered page 1 with status 404",
+      as_of: none,
+      after: "0",
+      cursor: "0",
+      changes: [],
+    })
+
+    expect closed.ask(process) == refused
+    wait(1m)
+    expect closed.ask(process) == refused
+    wait(1m)
+    expect other.ask(process) is :current(_)
+    wait(2m)
+    expect closed.ask(process) == refused and Peers.requests.size == requests_for_closed + 1
+
+    wait(2m)
+    Peers.cards["closed"] = monday()
+    expect closed.ask(process) is :current(_) and closed.holds(monday())
+    finish(process)
+  })
+}
+
 // ## Several things at once
 
 // The app and the card of each answer, which have to be current.
