@@ -399,6 +399,77 @@ test "a closed card is tried once in each --fresh-for, and other cards go on" {
   })
 }
 
+type Trouble = closed | down | unreadable | miscounted
+
+// All that the bank says during one download, which then fails.
+fn Trouble.responses(self) -> List<FakeResponse> {
+  match self {
+    :closed => [FakeResponse { status: 404 }]
+    :down => List.filled(4, FakeResponse { status: 500, delay_ms: 20_000 })
+    :unreadable => [FakeResponse { body: "<html>" }]
+    :miscounted => List.filled(2, FakeResponse { body: `{"total":1,"entries":[]}` })
+  }
+}
+
+// Some minutes pass, and a new app asks.
+data Attempt { minutes: Minutes, trouble: Trouble? }
+type Attempts = List<Attempt> where it.size <= 8
+
+test "however a download fails, its answer stands for just --fresh-for" (attempts: Attempts) {
+  set_time_limit(120s)
+  with_bank(() => {
+    Peers.cards["visa"] = monday()
+    var first = App {}
+    _ = first.refresh()
+    wait(1h)
+
+    process = start_command("state --fresh-for 3m")
+    var standing: Answer? = none, age = 0
+    for attempt in attempts {
+      wait(1m * attempt.minutes, jumps: 1)
+      age += attempt.minutes
+      Peers.refusals = attempt.trouble?.responses() else []
+      (requests, began) = (Peers.requests.size, Clock.now())
+      var app = App {}
+      answer = app.ask(process)
+      expect app.holds(monday())
+
+      if standing is some(earlier) and age < 3 {
+        expect answer == earlier and Peers.requests.size == requests and Clock.now() - began < 1s
+      } else {
+        expect Peers.requests.size > requests
+          and (answer is :current(_)) == (attempt.trouble is none)
+        standing = answer
+        age = 0
+      }
+    }
+
+    finish(process)
+  })
+}
+
+test "closed cards are answered at once, however many apps ask and whoever has the bank" {
+  with_bank(() => {
+    process = start_command("state --downloads 1")
+    input = List.filled_by(30, n => App { name: "app-{n}", card: "closed-{n % 10}" }.request())
+    process.type_text(input.join(""))
+    wait(10s)
+
+    Peers.refusals = [pause_for(120)]
+    process.type_text(requests_for_new_cards(["a"]))
+    for round in 2..=4 {
+      wait(10s)
+      process.type_text(input.join(""))
+      wait(1s)
+      expect answers_in(process.stdout()).count(answer => answer is :stale(_)) == 30 * round
+    }
+
+    expect Peers.requests.size == 10 + 1
+    wait(2m)
+    finish(process)
+  })
+}
+
 // ## Several things at once
 
 // The app and the card of each answer, which have to be current.
