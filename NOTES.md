@@ -6,7 +6,6 @@ SPEC.md is a brief, so these were decided here. The owner should confirm them.
 - **How do apps reach the worker?** The bank's gateway is taken to pass their requests to standard input, and to have checked already that the app may see the card. The worker checks no consent.
 - **Should a link reach across downloads?** If a pending purchase vanishes in one download and its final entry comes only in a later one, apps get a removal and then an addition with a new id. The same goes if the bank lists both for a while, and the final entry may then be linked to another hold at that merchant that has just been dropped.
 - **Are the limits for linking right for this bank?** Those below, and the filler words in src/merchant.stet, weren't tuned on real statements. They take UBER for UBER EATS, and Hindi or Thai names that differ only in their marks for each other. They leave the same fare on two days unlinked if both post at once, and POS 12 CAFE apart from CAFE.
-- **Should a card whose download failed wait before it's tried again?** It doesn't, so an app that keeps asking about a closed card can take its share of the allowance each time. A wait would save requests, and keep a card `stale` for longer.
 - **May the bank now and then get a request too soon?** README.md lists the cases that break rule 5. The likeliest, a request that's slow to reach the bank, would go if each request counted until a period after its reply. That would leave some of the allowance unused.
 
 ## Rules that must always hold
@@ -16,6 +15,7 @@ SPEC.md is a brief, so these were decided here. The owner should confirm them.
 4. A pending purchase keeps its id when it clearly comes back as a final one. If there's doubt, the two are left separate, and a final entry never turns into another.
 5. However often apps ask, the bank gets no more requests than it allows.
 6. Every request gets one answer, and what I've been told survives a crash.
+7. Asking about a failing card more often doesn't get it more downloads than one in each `--fresh-for`, within a run.
 
 ## Linking
 - A pending purchase is linked only if it's no longer listed, and only to an entry that's new in the same download.
@@ -33,6 +33,7 @@ SPEC.md is a brief, so these were decided here. The owner should confirm them.
 - An ordinary one begins `--overlap-days` before the last download or the oldest pending purchase, whichever is earlier. A full one goes back `--history-days`, or further where an ordinary one would. All end tomorrow, by UTC.
 - A card's first download is full. So is a later one if the last complete full one began at least `--full-every` ago, is dated in the future or isn't known. That outlasts a restart. An ordinary one doesn't count as full, however far back it goes.
 - A request is answered without the bank if the last download began less than `--fresh-for` ago. One that comes during a download shares it.
+- Once a download has failed, the card's requests are answered at once and without the bank, until `--fresh-for` has passed since the failure. They're `stale`, with the same problem. Neither they nor a change of the clock alter the wait, and a restart forgets it. An `unavailable` answer begins no wait.
 - If the last download is dated in the future, the clock was wrong, so the history is downloaded again.
 - A list of n pages takes 2n − 1 requests. If it changes meanwhile, it's read again, up to three times in all.
 - A page is tried up to four times after a 429, a 5xx, a broken connection or 30 seconds with no reply. Any other status but 200, even 404, fails the download, and so does a page of over 16 MiB.

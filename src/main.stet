@@ -19,7 +19,7 @@ claim never uses store.Store.save except [Worker.download]
 // Reads requests for card activity from standard input, and prints the changes for each.
 data Options {
   folder: cli.File,             // where the feeds are kept
-  fresh_for: Duration = 5m,     // how long a download goes on answering requests
+  fresh_for: Duration = 5m,     // how long a download, or its failure, goes on answering requests
   full_every: Duration = 168h,  // how long until a card's next download is a full one
   history_days: DayCount = 90,  // how far back a full download goes, such as a card's first
   overlap_days: DayCount = 14,  // how many days each later download looks at again

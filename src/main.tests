@@ -470,6 +470,38 @@ test "closed cards are answered at once, however many apps ask and whoever has t
   })
 }
 
+test "a failed card still refuses an unknown cursor and a damaged file, whatever the date" {
+  with_bank(() => {
+    var app = App {}, lost = App { cursor: "1-0000000000000000" }
+    process = start_command("state")
+    expect app.ask(process) is :stale(_)
+
+    move_clock(each(24h, -24h))
+    expect lost.ask(process) is :unknown_cursor(_) and app.ask(process) is :stale(_)
+    write_file("state/cards/visa.json", "[")
+    expect app.ask(process) is :unavailable(_) and Peers.requests.size == 1
+    finish(process)
+  })
+}
+
+test "a card that was unavailable is tried again at once" {
+  with_bank(() => {
+    var app = App {}
+    Peers.cards["visa"] = []
+    Peers.slow_cards.add("visa")
+    process = start_command("state")
+    process.type_text(app.request())
+    wait(1s)
+    set_disk_fault(:full)
+    wait(10s)
+    expect answers_in(process.stdout()) is [:unavailable(_)]
+
+    set_disk_fault(:ok)
+    expect app.ask(process) is :current(_) and Peers.requests.size == 2
+    finish(process)
+  })
+}
+
 // ## Several things at once
 
 // The app and the card of each answer, which have to be current.

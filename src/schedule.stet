@@ -6,7 +6,7 @@ import ./pages { Days }
 pub type DayCount = Int where 1 <= it <= 36_500
 
 pub data Schedule {
-  fresh_for: Duration,     // how long a download goes on answering requests
+  fresh_for: Duration,     // how long a download, or its failure, goes on answering requests
   full_every: Duration,    // how long after a full download the next is due
   history_days: DayCount,  // how far back a full download goes
   overlap_days: DayCount,  // how far every download reaches into days that were already seen

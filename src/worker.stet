@@ -10,6 +10,7 @@ import semaphore
 import tasks
 import ./bank { Bank, Incomplete }
 import ./entry { Entry }
+import ./failures { RecentFailures }
 import ./feed { Card, Feed }
 import ./messages { Answer, BadLine, Request }
 import ./pace { Departures, Turns }
@@ -25,6 +26,7 @@ pub data Worker { bank: Bank, store: Store, schedule: Schedule, max_downloads: S
 pub data OutputLost { cause: io.Error }
 
 shared port Downloads = semaphore.Semaphore
+shared port Failures = RecentFailures { add, problem }
 shared port Line = queue.Queue<Card> { handle }
 shared port Answers = queue.Queue<Answer> { handle }
 
@@ -62,7 +64,10 @@ fn line_up(card: Card) {
 
 // Returns, once the input has ended and all of it is answered, whether every answer was current.
 pub fn Worker.run(self) -> Bool {
+  claim never uses Failures.add except [Worker.download]
+
   with Requests = SharedRequests { waiting: Waiting() },
+      Failures = RecentFailures(@schedule.fresh_for),
       Downloads = semaphore.Semaphore.new(@max_downloads),
       Turns = rate_limit.Limiter.new(@bank.pace.limit),
       Departures = rate_limit.Limiter.new(@bank.pace.limit),
@@ -204,6 +209,20 @@ fn Worker.bring_up_to_date(self, card: Card, may_download: Bool) -> Outcome? {
       or (last Worker.download returned :current(saved) and identical(saved, source))
   }
 
+  // A card whose download has just failed is answered without the bank, and without the line.
+  claim before Worker.download(_, _) {
+    last Failures.problem(asked, _) returned none and asked == card
+  }
+
+  claim if succeeds and last Failures.problem returned some(_) { result is some(:stale(_, _)) }
+
+  // Only a download that fails begins a wait, so the answers during one don't lengthen it.
+  claim before Failures.add(failing, _, _) { failing == card and Bank.download failed _ }
+
+  if Failures.problem(card, Clock.monotonic()) is some(problem) {
+    return :stale(@store.load(card), problem)
+  }
+
   // The feed is loaded again after the wait, so that a long line of cards holds no memory.
   if @fresh_feed(card) is some(source) { return :current(source) }
   if not may_download { return none }
@@ -284,6 +303,10 @@ fn Worker.download(self, card: Card) -> Outcome {
     }
   }
 
+  claim if succeeds {
+    after Bank.download(_, _, _) failed _ { Failures.add(card) called }
+  }
+
   // No app hears of a change that hasn't been saved.
   claim if succeeds {
     after Feed.record(_, _, _, _) returned _ { Store.save returned _ }
@@ -293,6 +316,7 @@ fn Worker.download(self, card: Card) -> Outcome {
   began = Clock.now()
   complete = @bank.download(card, @schedule.days_to_download(source, began)) catch Incomplete(e) {
     if tasks.cancel_reason() is some(reason) { fail reason }
+    Failures.add(card, e.problem, Clock.monotonic())
     Log.line("card {card}: {e.problem}")
     return :stale(source, e.problem)
   }
