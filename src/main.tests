@@ -25,35 +25,43 @@ shared type FakeBank {
   refusals: List<FakeResponse> = [],
   // After this many requests in all, the visa card's list changes to this.
   upcoming: (Int, List<Entry>)? = none,
-  requests: List<Moment> = [],
-  asked_from: Text = "",      // The first day of the latest request.
-  pauses: List<Moment> = [],  // When it answered 429.
+  hold_ups: List<Duration> = [],  // How long the next requests take to arrive, last first.
+  requests: List<Moment> = [],    // When each one arrived.
+  asked_from: Text = "",          // The first day of the latest request.
+  pauses: List<Moment> = [],      // When it answered 429.
 }
 
 const page_size = 2
 
 FakeBank is Peers {
   fn respond(edit self, request: PeerRequest) -> FakeResponse {
-    if @upcoming is some((after, listed)) and @requests.size == after { @cards["visa"] = listed }
-    @requests.push(request.at)
-    @asked_from = request.query["from"]
-    expect request.header("authorization") == "Bearer placeholder-token"
-    if @refusals.pop() is some(refusal) {
-      if refusal.status == 429 { @pauses.push(request.at) }
-      return refusal
-    }
+    hold_up = @hold_ups.pop() else 0s
+    var response = @receive(PeerRequest { ..request, at: request.at + hold_up })
+    response.delay_ms += hold_up.ms()
+    response
+  }
+}
 
-    ["GET", "cards", card, "activity"] = request.route else panic("the bank has one route")
-    all = @cards.get(card) else return FakeResponse { status: 404 }
-    number = request.query["page"].to_int() else panic("a page is a number")
-    if number == @broken_page { return FakeResponse { status: 500 } }
+fn FakeBank.receive(edit self, request: PeerRequest) -> FakeResponse {
+  if @upcoming is some((after, listed)) and @requests.size == after { @cards["visa"] = listed }
+  @requests.push(request.at)
+  @asked_from = request.query["from"]
+  expect request.header("authorization") == "Bearer placeholder-token"
+  if @refusals.pop() is some(refusal) {
+    if refusal.status == 429 { @pauses.push(request.at) }
+    return refusal
+  }
 
-    listed = all.filter(entry => request.query["from"] <= "{entry.date}" <= request.query["to"])
-    entries = listed[min((number - 1) * page_size, listed.size)..].first_items(page_size)
-    FakeResponse {
-      body: json.encode(Page { total: listed.size, entries }),
-      delay_ms: if @slow_cards.has(card) { 5000 } else { 0 },
-    }
+  ["GET", "cards", card, "activity"] = request.route else panic("the bank has one route")
+  all = @cards.get(card) else return FakeResponse { status: 404 }
+  number = request.query["page"].to_int() else panic("a page is a number")
+  if number == @broken_page { return FakeResponse { status: 500 } }
+
+  listed = all.filter(entry => request.query["from"] <= "{entry.date}" <= request.query["to"])
+  entries = listed[min((number - 1) * page_size, listed.size)..].first_items(page_size)
+  FakeResponse {
+    body: json.encode(Page { total: listed.size, entries }),
+    delay_ms: if @slow_cards.has(card) { 5000 } else { 0 },
   }
 }
 
@@ -566,10 +574,12 @@ test "only so many cards are downloaded at once, and a fresh one doesn't wait fo
 
 // ## The bank's allowance
 
-fn busiest_minute() -> Int {
+fn busiest(period: Duration) -> Int {
   times = Peers.requests
-  times.map(start => times.count(at => start <= at < start + 1m)).max() else 0
+  times.map(start => times.count(at => start <= at < start + period)).max() else 0
 }
+
+fn busiest_minute() -> Int { busiest(1m) }
 
 fn requests_for_new_cards(names: [Str]) -> Text {
   for card in names { Peers.cards[card] = monday() }
@@ -584,6 +594,23 @@ test "pages, second readings and retries of all cards share one allowance" {
     ]))
     expect answered(run.stdout).size == 5
     expect Peers.requests.size == 5 * 5 + 3 and busiest_minute() == 6
+  })
+}
+
+// Requests for this many cards, of one page each.
+fn requests_for_empty_cards(prefix: Str, count: Size) -> Text {
+  cards = List.filled_by(count, n => "{prefix}-{n}")
+  for card in cards { Peers.cards[card] = [] }
+  cards.map(card => App { card }.request()).join("")
+}
+
+test "requests that the network held up don't bunch with the next ones" {
+  with_bank(() => {
+    Peers.hold_ups = List.filled(5, 600ms)
+    input = requests_for_empty_cards("card", 15)
+    run = run_command("state --requests 5 --per 2s --downloads 5", input: input)
+    expect answered(run.stdout).size == 15 and busiest(2s) == 5
+    expect Peers.requests[5] - Peers.requests[0] >= 2s
   })
 }
 
