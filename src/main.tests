@@ -614,6 +614,88 @@ test "requests that the network held up don't bunch with the next ones" {
   })
 }
 
+type Ending = page | error | broken_connection | time_limit
+
+fn Ending.response(self) -> FakeResponse {
+  match self {
+    :page => FakeResponse { body: `{"total":0,"entries":[]}` }
+    :error => FakeResponse { status: 500 }
+    :broken_connection => FakeResponse { status: 0 }
+    :time_limit => FakeResponse { delay_ms: 60_000 }
+  }
+}
+
+test "however a request ends, it counts until just one period later" {
+  ending = each(Ending.all)
+  with_bank(() => {
+    Peers.refusals = [ending.response()]
+    Peers.hold_ups = [20s]
+    began = Clock.now()
+    run = run_command("state --requests 1 --per 5s", input: requests_for_empty_cards("card", 2))
+    ended = began + if ending is :time_limit { 30s } else { 20s }
+    expect run.exit_code == 0 and 5s <= Peers.requests[1] - ended < 5500ms
+  })
+}
+
+// Each request reaches the bank within its time limit.
+table HoldUp | length: Duration {
+  brief      | 10ms
+  medium     | 600ms
+  long       | 3s
+  longest    | 29s
+}
+
+data Trip { hold_up: HoldUp, ending: Ending }
+type Trips = List<Trip> where it.size <= 6
+type Allowed = Int where 1 <= it <= 3
+
+// For how long each worker runs before it's killed, and the next one started.
+type Lifetimes = List<HoldUp> where it.size <= 2
+
+test "however long requests take to reach the bank, it gets no more than it allows" (
+  allowed: Allowed,
+  trips: Trips,
+  lifetimes: Lifetimes,
+) {
+  set_time_limit(120s)
+  with_bank(() => {
+    Peers.hold_ups = trips.map(trip => trip.hold_up.length)
+    Peers.refusals = trips.map(trip => trip.ending.response())
+    command = "state --requests {allowed} --per 10s"
+    for lifetime in lifetimes {
+      process = start_command(command)
+      process.type_text(requests_for_empty_cards("early", 3))
+      wait(lifetime.length)
+      process.signal(:kill)
+      expect process.wait_for_exit(1s) is not none
+    }
+
+    run = run_command(command, input: requests_for_empty_cards("late", 6))
+    expect answers_in(run.stdout).size == 6 and busiest(10s) <= allowed
+  })
+}
+
+test "a request that a kill left on its way counts for as long as it might arrive" {
+  (hold_up, restarts) = (each(600ms, 9s, 29s), each(0..=2))
+  with_bank(() => {
+    Peers.hold_ups = [hold_up]
+    command = "state --requests 1 --per 10s"
+    process = start_command(command)
+    process.type_text(requests_for_empty_cards("early", 1))
+    wait(300ms)
+    process.signal(:kill)
+    expect process.wait_for_exit(1s) is not none and Peers.requests.size == 1
+
+    for _ in 0..restarts {
+      expect run_command(command) == CommandResult {}
+      wait(12s)
+    }
+
+    expect run_command(command, input: requests_for_empty_cards("late", 1)).exit_code == 0
+    expect Peers.requests[1] - Peers.requests[0] >= 10s
+  })
+}
+
 // Starts a worker whose disk is slow until its first request has reached the bank.
 fn start_on_slow_disk(take listed: List<Entry>) -> HostProcess {
   process = start_command("state --requests 1")
