@@ -6,14 +6,13 @@ SPEC.md is a brief, so these were decided here. The owner should confirm them.
 - **How do apps reach the worker?** The bank's gateway is taken to pass their requests to standard input, and to have checked already that the app may see the card. The worker checks no consent.
 - **Should a link reach across downloads?** If a pending purchase vanishes in one download and its final entry comes only in a later one, apps get a removal and then an addition with a new id. The same goes if the bank lists both for a while, and the final entry may then be linked to another hold at that merchant that has just been dropped.
 - **Are the limits for linking right for this bank?** Those below, and the filler words in src/merchant.stet, weren't tuned on real statements. They take UBER for UBER EATS, and Hindi or Thai names that differ only in their marks for each other. They leave the same fare on two days unlinked if both post at once, and POS 12 CAFE apart from CAFE.
-- **May the bank now and then get a request too soon?** README.md lists the cases that break rule 5. The likeliest, a request that's slow to reach the bank, would go if each request counted until a period after its reply. That would leave some of the allowance unused.
 
 ## Rules that must always hold
 1. If I apply the changes that I'm sent, I have exactly what the bank listed in the latest complete download, however long I've been away. Days outside it stay as they were last seen.
 2. Two purchases that look identical stay two, and one purchase never becomes two on the days of a download.
 3. A download that failed partway, or whose pages moved while they were read, never changes my feed. If it was a full one, the next is full too.
 4. A pending purchase keeps its id when it clearly comes back as a final one. If there's doubt, the two are left separate, and a final entry never turns into another.
-5. However often apps ask, the bank gets no more requests than it allows.
+5. However often apps ask, and however long requests take to reach it, the bank gets no more requests than it allows. README.md lists the exceptions.
 6. Every request gets one answer, and what I've been told survives a crash.
 7. Asking about a failing card more often doesn't get it more downloads than one in each `--fresh-for`, within a run.
 
@@ -39,8 +38,9 @@ SPEC.md is a brief, so these were decided here. The owner should confirm them.
 - A page is tried up to four times after a 429, a 5xx, a broken connection or 30 seconds with no reply. Any other status but 200, even 404, fails the download, and so does a page of over 16 MiB.
 - A page may come with no length. If it then isn't whole JSON, it counts as a broken connection.
 - A 429, or a 503 with Retry-After, pauses all cards for the time that it gives, up to a day, or else for one `--per`. Their answers wait too. If the pause can't be saved, it still holds for this run, and the card that was refused is `unavailable`.
+- A request counts from when it leaves until one `--per` after it ends, whether by a reply, a failure or the time limit. So some allowance goes unused.
 - After a restart, the last period's requests count as if they'd just been made, and a pause goes on for the rest of its time. If the clock has been put back to before the pause began, it begins again, once.
-- A request that had its turn when the worker was killed counts at the next start, however much later that is.
+- A request that had its turn when the worker was killed may still be on its way. It counts from the next start, however much later that is, for its time limit of 30 seconds and then one `--per`.
 
 ## Requests and files
 - A card's name is 1 to 128 ASCII letters, digits, hyphens or underscores. A request with an unknown field is invalid, and blank lines are skipped.

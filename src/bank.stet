@@ -2,7 +2,7 @@
 import backoff
 import web
 import ./feed { Card }
-import ./pace { Pace }
+import ./pace { Pace, time_limit }
 import ./pages { Days, Download, Flaw, Page }
 
 pub type Bank { api: web.Client, pub readonly pace: Pace }
@@ -15,7 +15,7 @@ const tries_per_download = 3
 
 // The client mustn't retry by itself, since each try needs a turn.
 pub fn Bank.new(take api: web.Client, take pace: Pace) -> Bank {
-  Bank { api: web.Client { ..api, timeout: 30s, retry: none }, pace }
+  Bank { api: web.Client { ..api, timeout: time_limit, retry: none }, pace }
 }
 
 // Starts again from the first page if the list changes while it's being read.
@@ -84,7 +84,7 @@ fn Bank.page(self, card: Card, days: Days, number: Int) -> Page {
 // Returns none if no response came, or a page broke off.
 fn Bank.request(self, card: Card, days: Days, number: Int) -> web.Response? {
   claim before web.Client.send(_, _, _) { Pace.take_turn returned _ }
-  claim before Pace.end_turn(_) { web.Client.send returned _ }
+  claim before Pace.end_turn(_, _) { web.Client.send returned _ }
   claim web.Client.send.calls.size <= 1
   claim before web.Client.send(_, path, _) { path == address(card, days, number) }
   claim if succeeds and result is some(given) {
@@ -98,7 +98,7 @@ fn Bank.request(self, card: Card, days: Days, number: Int) -> web.Response? {
     }
   }
 
-  @pace.take_turn()
+  turn = @pace.take_turn()
   sent = @api.send(
     address(card, days, number),
     // Without `:once`, the client would send it again by itself if the connection closed. Without
@@ -106,7 +106,7 @@ fn Bank.request(self, card: Card, days: Days, number: Int) -> web.Response? {
     web.Request { effect: :once, truncate_body: true, allow_close_delimited: true },
   )
   if sent is :response(response) { @obey(response) }
-  @pace.end_turn()
+  @pace.end_turn(turn)
   if take sent is :response(response) and not is_broken_page(response) { response } else { none }
 }
 

@@ -1,13 +1,15 @@
 import json
 import rate_limit
+import semaphore
 import system { FakeDisk, FakeLog }
-import ./pace { Departures, Turns }
+import ./allowance { Allowance, Turns }
+import ./pace { NextInLine }
 import ./samples { day, posted }
 
 const limit = rate_limit.WindowLimit { n: 100, per: 1s }
 
-with Turns = rate_limit.Limiter.new(limit),
-  Departures = rate_limit.Limiter.new(limit),
+with Turns = Allowance(limit),
+  NextInLine = semaphore.Semaphore.new(1),
   Fs, Disk, FileInfo, FileControl = FakeDisk.new(),
   Log = FakeLog.new()
 

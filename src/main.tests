@@ -696,6 +696,25 @@ test "a request that a kill left on its way counts for as long as it might arriv
   })
 }
 
+test "a download that's stopped or can't save gives its place back, and no sooner" {
+  with_bank(() => {
+    input = requests_for_empty_cards("card", 2)
+    process = start_command("state --requests 1")
+    wait(1s)
+    if each(false, true) { set_disk_fault(:full) }
+    simulate(only: [:task_panic, :cancel], () => {
+      process.type_text(input)
+      expect becomes_true(5m, () => process.stdout().lines().size == 2)
+    })
+
+    set_disk_fault(:ok)
+    var app = App {}
+    Peers.cards["visa"] = []
+    expect app.ask(process) is :current(_) and busiest_minute() == 1
+    finish(process)
+  })
+}
+
 // Starts a worker whose disk is slow until its first request has reached the bank.
 fn start_on_slow_disk(take listed: List<Entry>) -> HostProcess {
   process = start_command("state --requests 1")

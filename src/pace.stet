@@ -4,12 +4,16 @@
 import io
 import json { Json }
 import rate_limit { WindowLimit }
+import semaphore
+import tasks
+import ./allowance { Turn, Turns }
 import ./store { StoreError }
 
-// A request waits for the allowance before it's saved, and again as it leaves. The second wait is
-// usually over at once, but without it, requests that a slow save held up would bunch together.
-pub shared port Turns = rate_limit.Limiter
-pub shared port Departures = rate_limit.Limiter
+// Has one permit, so that requests get their turns in the order that they came.
+pub shared port NextInLine = semaphore.Semaphore
+
+// The longest that a request may take.
+pub const time_limit = 30s
 
 pub data Pace { limit: WindowLimit, file: Path }
 
@@ -18,6 +22,9 @@ data Recent {
   pause: Pause? = none,
   // Those that have had a turn and haven't ended. They may leave at any time, so they don't age.
   under_way: Size = 0,
+  // When a start found each request that a kill had cut off. It may still have been on its way, so
+  // it's taken to end a whole time limit later.
+  cut_off: List<Moment> = [],
 }
 
 // `from` is kept so that a clock that's put back can't stretch the pause.
@@ -45,6 +52,7 @@ fn Recent.still_counting(self, period: Duration, now: Moment) -> Recent {
       else => none
     },
     under_way: @under_way,
+    cut_off: @cut_off.map(at => min(at, now)).filter(at => now - at < time_limit + period + margin),
   }
 }
 
@@ -76,60 +84,81 @@ fn Pace.save(self, change: readonly fn(edit Recent, Moment)) {
   }
 }
 
-// Uses up a turn for each request of an earlier run that still counts, and takes up the rest of its
-// pause. It doesn't wait.
+// Counts each request of an earlier run that still counts, and takes up the rest of its pause. It
+// doesn't wait.
 pub fn Pace.resume(self) {
   saved = @decode(io.read(@file) catch io.Error { reason: :missing, .. } { return })
   now = Clock.now()
   recent = saved.still_counting(@limit.per, now)
-  cut_off = min(recent.under_way, @limit.n)
-  for _ in 0..min(recent.requests.size + cut_off, @limit.n) { rate_limit.wait_for_turn(Turns) }
+  just_cut_off = List.filled(min(recent.under_way, @limit.n), now)
+  period_end = Clock.monotonic() + @limit.per
+  for _ in recent.requests { _ = Turns.count_until(period_end) }
+  for found in recent.cut_off + just_cut_off {
+    _ = Turns.count_until(period_end + max(found + time_limit - now, 0s))
+  }
+
   if recent.pause is some(pause) { hold_back(pause.until - now) }
 
-  // Requests that were cut off end now, and a pause from the future gets its new times. That's
-  // saved, or each restart would begin them again.
-  if cut_off > 0 or (recent.pause is not none and recent.pause != saved.pause) {
-    @save((edit kept, at) => {
+  // Requests that were cut off get their time, and a pause from the future gets its new ones.
+  // That's saved, or each restart would begin them again.
+  if not just_cut_off.is_empty() or (recent.pause is not none and recent.pause != saved.pause) {
+    @save((edit kept, _) => {
       kept.under_way = 0
-      kept.requests.grow_by(cut_off, at)
+      kept.cut_off.extend(just_cut_off)
     })
   }
 }
 
 // Waits until one more request is allowed, and saves that it's under way. Call `end_turn` once the
 // request is over.
-pub fn Pace.take_turn(self) {
+pub fn Pace.take_turn(self) -> Turn {
   claim if succeeds { Pace.count_request returned _ and io.update returned _ }
-  claim before Pace.count_request(_) { rate_limit.wait_for_turn returned _ }
+  claim before Pace.count_request(_) { Turns.take_turn returned :go(_) }
   claim if succeeds {
-    after Pace.count_request(_) returned _ { rate_limit.wait_for_turn returned _ }
+    after Pace.count_request(_) returned _ { wait_to_leave returned _ }
   }
 
-  rate_limit.wait_for_turn(Turns)
+  turn = semaphore.with_permit(NextInLine, wait_for_turn)
   @count_request()
   wait_to_leave()
+  turn
+}
+
+fn wait_for_turn() -> Turn {
+  loop {
+    match take Turns.take_turn(Clock.monotonic()) {
+      :go(turn) => return turn
+      :ask_again_at(later) => sleep_until(later)
+    }
+  }
 }
 
 fn Pace.count_request(self) { @save((edit recent, _) => recent.under_way += 1) }
 
-fn wait_to_leave() { rate_limit.wait_for_turn(Departures) }
+// The bank may have asked for a pause while the turn was being saved.
+fn wait_to_leave() {
+  while Clock.monotonic() < Turns.pause_end() { sleep_until(Turns.pause_end()) }
+}
+
+fn sleep_until(end: MonotonicTime) {
+  _ = tasks.sleep(end - Clock.monotonic())
+  if tasks.cancel_reason() is some(reason) { fail reason }
+}
 
 // Saves that a request is over, so that it counts for one more period.
-pub fn Pace.end_turn(self) {
+pub fn Pace.end_turn(self, take turn: Turn) {
+  _ = take turn
   @save((edit recent, now) => {
     recent.under_way = max(recent.under_way - 1, 0)  // The operator may have deleted the file.
     recent.requests.push(now)
   })
 }
 
-fn hold_back(length: Duration) {
-  Turns.pause(length)
-  Departures.pause(length)
-}
+fn hold_back(length: Duration) { Turns.pause_until(Clock.monotonic() + length) }
 
 // Holds back every download. If the bank didn't say for how long, it's for a whole period.
 pub fn Pace.pause(self, asked_for: Duration?) {
-  claim Turns.pause called and Departures.pause called
+  claim Turns.pause_until called
   claim if succeeds { io.update returned _ }
 
   length = asked_for else @limit.per

@@ -1,13 +1,14 @@
+import ./allowance { Allowance }
 import ./samples { day }
 
 const limit = WindowLimit { n: 100, per: 1s }
 
-with Turns = rate_limit.Limiter.new(limit), Departures = rate_limit.Limiter.new(limit)
+with Turns = Allowance(limit)
 
 test "a pause holds back a request, whether or not its turn is already saved" {
   began = Clock.monotonic()
   hold_back(5m)
-  if each(true, false) { wait_to_leave() } else { rate_limit.wait_for_turn(Turns) }
+  if each(true, false) { wait_to_leave() } else { _ = wait_for_turn() }
   expect Clock.monotonic() - began >= 5m
 }
 
@@ -15,4 +16,10 @@ test "a request counts for a period and a second, and one from the future counts
   now = day(1).start_of_day()
   saved = Recent { requests: [now - 61s, now - 60s, now + 24h] }
   expect saved.still_counting(1m, now).requests == [now - 60s, now]
+}
+
+test "a request that was cut off counts for its time limit too" {
+  now = day(1).start_of_day()
+  saved = Recent { cut_off: [now - 91s, now - 90s, now + 24h] }
+  expect saved.still_counting(1m, now).cut_off == [now - 90s, now]
 }

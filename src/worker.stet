@@ -5,15 +5,15 @@
 import io
 import json
 import queue
-import rate_limit
 import semaphore
 import tasks
+import ./allowance { Allowance, Turns }
 import ./bank { Bank, Incomplete }
 import ./entry { Entry }
 import ./failures { RecentFailures }
 import ./feed { Card, Feed }
 import ./messages { Answer, BadLine, Request }
-import ./pace { Departures, Turns }
+import ./pace { NextInLine }
 import ./pages { Days, Download }
 import ./reconcile
 import ./schedule { Schedule }
@@ -69,8 +69,8 @@ pub fn Worker.run(self) -> Bool {
   with Requests = SharedRequests { waiting: Waiting() },
       Failures = RecentFailures(@schedule.fresh_for),
       Downloads = semaphore.Semaphore.new(@max_downloads),
-      Turns = rate_limit.Limiter.new(@bank.pace.limit),
-      Departures = rate_limit.Limiter.new(@bank.pace.limit),
+      Turns = Allowance(@bank.pace.limit),
+      NextInLine = semaphore.Semaphore.new(1),
       Line = queue.Queue<Card>.new(Size.largest()),
       Answers = queue.Queue<Answer>.new(64) {
     @bank.pace.resume()

@@ -1,0 +1,74 @@
+// Which requests count against the bank's allowance, in this run. The bank counts a request when it
+// arrives, which may be at any time until it ends. So here it counts from its turn until one period
+// after it ends.
+import rate_limit { WindowLimit }
+
+pub shared port Turns = Allowance { take_turn, end, count_until, pause_until, pause_end }
+
+pub type Allowance {
+  limit: WindowLimit,
+  // When each request stops counting, which is in the distant future while it's under way.
+  counting: Map<TurnId, MonotonicTime> = Map(),
+  next_id: TurnId = 0,
+  paused_until: MonotonicTime = MonotonicTime.distant_past(),
+}
+  claim every id, _ in @counting { id < @next_id }
+
+pub type TurnId = Int
+
+// Leave for one request. Dropping it ends the request, so not even a panic can use a place up for
+// good.
+pub unique type Turn { id: TurnId } cleanup end_now(id)
+
+fn end_now(id: TurnId) { Turns.end(id, Clock.monotonic()) }
+
+pub type Decision = go(Turn) | ask_again_at(MonotonicTime)
+
+pub fn Allowance.new(limit: WindowLimit) -> Allowance { Allowance { limit } }
+
+pub fn Allowance.take_turn(edit self, now: MonotonicTime) -> Decision {
+  // No request is forgotten while it counts.
+  claim every id, until in old @counting { until <= now or @counting.get(id) == until }
+
+  // A turn is given only outside a pause and within the limit, and counts until it's ended.
+  claim if result is :go(turn) {
+    now >= @paused_until
+      and @counting.size <= @limit.n
+      and not (old @counting).has(turn.id)
+      and @counting.get(turn.id) == MonotonicTime.distant_future()
+  }
+
+  if now < @paused_until { return :ask_again_at(@paused_until) }
+  @counting.retain((_, until) => now < until)
+  if @counting.size < @limit.n {
+    return :go(Turn { id: @count_until(MonotonicTime.distant_future()) })
+  }
+
+  // A request that's still under way can't free its place in less than a period.
+  var soonest = now + @limit.per
+  for _, until in @counting { soonest = min(soonest, until) }
+  :ask_again_at(soonest)
+}
+
+pub fn Allowance.end(edit self, id: TurnId, now: MonotonicTime) {
+  claim every each, until in old @counting {
+    @counting.get(each) == if each == id { now + @limit.per } else { until }
+  }
+
+  if edit @counting.get(id) is some(until) { until = now + @limit.per }
+}
+
+// Counts one more request, even if that's over the limit.
+pub fn Allowance.count_until(edit self, until: MonotonicTime) -> TurnId {
+  id = @next_id
+  @next_id += 1
+  @counting[id] = until
+  id
+}
+
+// Never shortens an earlier pause.
+pub fn Allowance.pause_until(edit self, end: MonotonicTime) {
+  @paused_until = max(@paused_until, end)
+}
+
+pub fn Allowance.pause_end(self) -> MonotonicTime { @paused_until }
