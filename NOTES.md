@@ -1,23 +1,21 @@
 # Notes
 
 ## Open questions
-SPEC.md is a brief, so these were decided here. The owner should confirm them.
-- **What does the old system's interface look like?** It's taken to be HTTP, with numbered pages that each give the whole list's size, and to answer for every day that it's asked about. A system that silently left out old days would make their entries look removed.
-- **How do apps reach the worker?** The bank's gateway is taken to pass their requests to standard input, and to have checked already that the app may see the card. The worker checks no consent.
-- **Should a link reach across downloads?** If a pending purchase vanishes in one download and its final entry comes only in a later one, apps get a removal and then an addition with a new id. The same goes if the bank lists both for a while, and the final entry may then be linked to another hold at that merchant that has just been dropped.
-- **Are the limits for linking right for this bank?** Those below, and the filler words in src/merchant.stet, weren't tuned on real statements. They take UBER for UBER EATS, and Hindi or Thai names that differ only in their marks for each other. They leave the same fare on two days unlinked if both post at once, and POS 12 CAFE apart from CAFE.
+- **Should a request that has been given up on count for longer?** Rule 5 holds for a request that reaches the bank before it ends. One that the network delivers after its 30 seconds, or after its connection broke, can arrive too close to later ones. No wait covers every delay, so it counts for one `--per` after its end, as the owner asked.
+- **Should a failed full download be remembered?** Nothing is saved of it, so the next is full only because the same reason still holds. It isn't if meanwhile `--full-every` is raised, the clock is put back, or the clock passes a last full download that was dated in the future. The next full one then comes within `--full-every`.
 
 ## Rules that must always hold
 1. If I apply the changes that I'm sent, I have exactly what the bank listed in the latest complete download, however long I've been away. Days outside it stay as they were last seen.
 2. Two purchases that look identical stay two, and one purchase never becomes two on the days of a download.
 3. A download that failed partway, or whose pages moved while they were read, never changes my feed. If it was a full one, the next is full too.
 4. A pending purchase keeps its id when it clearly comes back as a final one. If there's doubt, the two are left separate, and a final entry never turns into another.
-5. However often apps ask, and however long requests take to reach it, the bank gets no more requests than it allows. README.md lists the exceptions.
+5. However often apps ask, and however long requests take to reach it, the bank gets no more requests than it allows. README.md lists the exceptions that the owner accepts.
 6. Every request gets one answer, and what I've been told survives a crash.
 7. Asking about a failing card more often doesn't get it more downloads than one in each `--fresh-for`, within a run.
 
 ## Linking
 - A pending purchase is linked only if it's no longer listed, and only to an entry that's new in the same download.
+- Links don't reach across downloads. If the final entry comes in a later one, or the bank lists both for a while, apps get a removal and an addition with a new id.
 - A final entry may be dated from 1 day before it to 10 days after. One that's still pending has to have the same date.
 - The amount may differ by up to 30% of the pending one, and never changes sign.
 - One merchant name has to begin the other. Case, accents, punctuation and filler such as "POS" or "SQ" are ignored. A name of ten letters or more may be cut off in a word.
