@@ -1,13 +1,12 @@
 # Notes
 
 ## Open questions
-- **Should a request that has been given up on count for longer?** Rule 5 holds for a request that reaches the bank before it ends. One that the network delivers after its 30 seconds, or after its connection broke, can arrive too close to later ones. No wait covers every delay, so it counts for one `--per` after its end, as the owner asked.
-- **Should a failed full download be remembered?** Nothing is saved of it, so the next is full only because the same reason still holds. It isn't if meanwhile `--full-every` is raised, the clock is put back, or the clock passes a last full download that was dated in the future. The next full one then comes within `--full-every`.
+None.
 
 ## Rules that must always hold
 1. If I apply the changes that I'm sent, I have exactly what the bank listed in the latest complete download, however long I've been away. Days outside it stay as they were last seen.
 2. Two purchases that look identical stay two, and one purchase never becomes two on the days of a download.
-3. A download that failed partway, or whose pages moved while they were read, never changes my feed. If it was a full one, the next is full too.
+3. A download that failed partway, or whose pages moved while they were read, never changes my feed. If it was a full one, the next is full too, with the exceptions in README.md that the owner accepts.
 4. A pending purchase keeps its id when it clearly comes back as a final one. If there's doubt, the two are left separate, and a final entry never turns into another.
 5. However often apps ask, and however long requests take to reach it, the bank gets no more requests than it allows. README.md lists the exceptions that the owner accepts.
 6. Every request gets one answer, and what I've been told survives a crash.
