@@ -11,19 +11,31 @@ None.
 5. However often apps ask, and however long requests take to reach it, the bank gets no more requests than it allows. README.md lists the exceptions that the owner accepts.
 6. Every request gets one answer, and what I've been told survives a crash.
 7. Asking about a failing card more often doesn't get it more downloads than one in each `--fresh-for`, within a run.
+8. No id is ever in two links, and a link is never changed or lost, even by a crash or a restart with other options.
+9. If I ignore `links`, I get the same statuses, ids and changes as if there were none.
 
-## Linking
-- A pending purchase is linked only if it's no longer listed, and only to an entry that's new in the same download.
-- Links don't reach across downloads. If the final entry comes in a later one, or the bank lists both for a while, apps get a removal and an addition with a new id.
+## Keeping an id
+- A pending purchase passes its id on only if it's no longer listed, and only to an entry that's new in the same download.
+- If the final entry comes in a later download, or the bank lists both for a while, apps get a removal and an addition with a new id. A link may then join the two.
 - A final entry may be dated from 1 day before it to 10 days after. One that's still pending has to have the same date.
 - The amount may differ by up to 30% of the pending one, and never changes sign.
 - One merchant name has to begin the other. Case, accents, punctuation and filler such as "POS" or "SQ" are ignored. A name of ten letters or more may be cut off in a word.
 - A word may be abbreviated, as in WHOLE FDS MKT. A name's first word counts as an abbreviation only if it has four letters or more, as AMZN has and CVS hasn't. Digits aren't letters.
 - A name begins after any numbers of four digits or more, such as 01/05 or XX4411. Its first word counts even if it has digits, as in 1PASSWORD or 76, and later words with digits are ignored.
 - Each side has to be the other's only candidate. Equal amounts are settled first, and then the rest.
-- Identical purchases are linked one for one if as many arrive as leave, and otherwise not at all.
-- A final entry that the bank corrects is a removal and an addition. So a new entry isn't linked if a final one at that merchant went in the same download.
+- Identical purchases keep their ids one for one if as many arrive as leave, and otherwise not at all.
+- A final entry that the bank corrects is a removal and an addition. So a new entry takes over no id if a final one at that merchant went in the same download.
 - If one of several identical entries goes, it's the one with the highest id. Ids are for one card, and aren't used again.
+
+## Links
+- Which entries keep their ids is decided first. Then each complete download that changes the feed makes links. One that changes nothing makes none.
+- On one side are the pending purchases that any download has removed, as they were last listed. On the other are the final entries in the feed that were final when they were added. That includes what a folder held before there were links.
+- Whatever already has a link is left out, even if the bank has withdrawn its final entry. So is a final entry that was added by a download in which a final one at that merchant went.
+- A pair fits if the final entry was added by a later download than the pending purchase, and their names and dates meet the rules for keeping an id. The amounts have to be (1) equal, (2) within 30%, which equal ones are too, or (3) a hold and any positive final amount.
+- A hold is a pending purchase of exactly an amount that `--hold` gives in the current run. There are none by default. An amount is a whole number of 1 or more, and anything else is refused with exit 2.
+- There are six rounds, each run once: 1, 2 and 3 for pairs with the same date, and then for pairs with any allowed date. A pair is linked only if each is the other's only candidate in that round. What a round links is no rival in later ones, and what stays in doubt may be linked by a later download.
+- Identical entries are one candidate, if any of them fits. They're paired in order of id if both sides have as many and every such pair fits, and otherwise not at all.
+- An answer has each link that was made after the app's cursor, if the pending purchase had been added by that cursor and the final entry is still in the feed. They're in order of pending id. If there are none, `links` is left out.
 
 ## Downloads
 - An ordinary one begins `--overlap-days` before the last download or the oldest pending purchase, whichever is earlier. A full one goes back `--history-days`, or further where an ordinary one would. All end tomorrow, by UTC.
