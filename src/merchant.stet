@@ -1,5 +1,7 @@
 // Decides whether two descriptions name the same merchant. A pending purchase usually has the
 // terminal's short wording, and its final entry a longer one with a branch or a town.
+part merchant_search
+
 import text_search
 import unicode
 

@@ -1,3 +1,5 @@
+import random
+
 fn is_same(first: Str, second: Str) -> Bool { Name(first).matches(Name(second)) }
 
 test "a merchant is recognized in its other wordings" {
@@ -86,4 +88,55 @@ test "however a name's first word is shortened, under four letters don't stand f
 test "four letters may stand for a first word, and three for a later one" {
   (first, second) = each(("CNVS", "CANVAS CAFE"), ("MRKT", "MARKET"), ("CITY MKT", "CITY MARKET"))
   expect is_same(first, second) and is_same(second, first)
+}
+
+// ## Searching long lists
+
+fn expect_search_to_agree(left: [Text], right: [Text]) {
+  var found = List<(Int, Int)>(), expected = List<(Int, Int)>()
+  for block in matching_blocks(left, right) {
+    for first in block.left {
+      found += block.right.map(second => (Int(first), Int(second)))
+    }
+  }
+
+  right_names = right.map(description => Name(description))
+  for first, description in left {
+    name = Name(description)
+    for second, other in right_names {
+      if name.matches(other) { expected.push((first, second)) }
+    }
+  }
+
+  expect found.sorted() == expected
+}
+
+// These abbreviate, begin and join up into each other, or come close to it.
+const confusable_words: List<Text> = [
+  "MARKET", "MRKT", "MKT", "MRK", "RKT", "MARK", "ET", "MARKETS", "MARKETPLACE", "MARKETPLAC",
+  "MARKETPLA", "PLACE", "PLC", "AMAZON", "AMZN", "AZN", "COFFEE", "CFF", "76", "0105", "POS",
+  "ПЯТЬ", "ПЯ", "ТЬ",
+]
+
+fn confusable_name(edit rng: random.Rng, variety: Size) -> Text {
+  List.filled_by(rng.below(4), _ => confusable_words[rng.below(variety)]).join(" ")
+}
+
+test "a search finds each pair of names that match once, and no others" (seed: u64) {
+  var rng = random.new(seed)
+  for variety in [3, 12, confusable_words.size] {
+    left = List.filled_by(rng.below(40), _ => confusable_name(edit rng, variety))
+    right = List.filled_by(rng.below(40), _ => confusable_name(edit rng, variety))
+    expect_search_to_agree(left, right)
+  }
+}
+
+test "a search agrees on every way to shorten a word" {
+  (start, word) = (each("", "CITY "), each("CANVAS", "AMAZON", "COFFEES", "241PIZZA"))
+  names = (shortenings(word) + [word]).map(short => "{start}{short}")
+  expect_search_to_agree(names, names.map(name => "{name} OAKLAND"))
+}
+
+test "a search agrees on any descriptions" (left: List<Text>, right: List<Text>) {
+  expect_search_to_agree(left, left + right)
 }
