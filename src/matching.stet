@@ -6,11 +6,11 @@ import ./entry { Entry }
 import ./merchant
 
 // A final entry may be dated a day early, because the merchant is in another time zone.
-const max_days_early = 1
-const max_days_late = 10
+pub const max_days_early = 1
+pub const max_days_late = 10
 
 // This allows for a tip or an exchange rate.
-const max_percent_change = 30
+pub const max_percent_change = 30
 
 // Returns, for each listed entry, the id of the seen one that it continues, or none if it's new.
 pub fn propose(seen: Statement, listed: [Entry]) -> List<Id?> {
