@@ -5,6 +5,9 @@ import json { Json }
 import sha256
 import ./changes { Change, Id, Statement, after_applying }
 import ./entry { Entry }
+import ./linkable
+import ./linking
+import ./links { Made }
 import ./pages { Download }
 import ./reconcile
 
@@ -23,6 +26,7 @@ pub data History {
   // For each size that the log has had after a download, a checksum of the card and of the log up
   // to there. A cursor has both, so one from another card or from a lost history is refused.
   checksums: Map<Size, Text> = Map(),
+  links: List<Made> = [],
 }
 
 pub History is Json { is_saved = true }
@@ -36,6 +40,11 @@ pub type Feed { pub readonly history: History, pub readonly statement: Statement
   claim every change in @history.log { change.id() < @history.next_id }
   // There's always a cursor for the end of the log.
   claim @history.log.is_empty() or @history.checksums.has(@history.log.size)
+  // No id is in two links, and each leads from an entry that has gone to one that's final.
+  claim links.share_no_id(@history.links)
+  claim every made in @history.links {
+    made.at <= @history.log.size and made.link.is_settled(@statement, @history.next_id)
+  }
 
 pub fn Feed.new(card: Card) -> Feed { Feed { history: History { card }, statement: Map() } }
 
@@ -48,13 +57,20 @@ pub fn Feed.restore(take history: History) -> Feed? {
   prove every id, _ in statement { id < history.next_id }
 
   if not history.log.is_empty() and not history.checksums.has(history.log.size) { return none }
+  _ = try links.ids_if_distinct(history.links)
+  for made in history.links {
+    if made.at > history.log.size or not made.link.is_settled(statement, history.next_id) {
+      return none
+    }
+  }
+
   Feed { history, statement }
 }
 
 // No real feed's history is refused.
 pub proof fn is_restorable(feed: Feed) { claim Feed.restore(feed.history) is not none }
 
-// Adds whatever the download shows to have changed.
+// Adds whatever the download shows to have changed, and if anything has, the links that are clear.
 pub fn Feed.record(edit self, download: Download, began: Moment, is_full: Bool) {
   // The statement reproduces the download, with as many copies of each entry as it lists.
   claim every entry: Entry {
@@ -81,6 +97,13 @@ pub fn Feed.record(edit self, download: Download, began: Moment, is_full: Bool) 
   // What apps have already been told is never rewritten.
   claim @history.log.size >= old @history.log.size
     and @history.log[..old @history.log.size] == old @history.log
+
+  // No link is changed or lost, and a new one is after every cursor that was given out.
+  claim @history.links.size >= old @history.links.size
+    and @history.links[..old @history.links.size] == old @history.links
+  claim every index in old @history.links.size..@history.links.size {
+    @history.links[index].at > old @history.log.size
+  }
 
   // Every cursor that was given out still stands for the same place.
   claim every given: Text {
@@ -110,7 +133,24 @@ pub fn Feed.record(edit self, download: Download, began: Moment, is_full: Bool) 
   if not news.is_empty() {
     digest = sha256.sha256("{@history.card} {cursor} {json.encode(news)}")
     @history.checksums[@history.log.size] = codec.hex(digest[..8])
+
+    links.extend(edit @history.links, @statement, next_id, @history.log.size, linked => {
+      linking.propose(linkable.sides(by_download(@history.log, @history.checksums), linked), [])
+    })
   }
+}
+
+// Splits a log into the changes of each download, which end where it has checksums.
+fn by_download(log: [Change], checksums: Map<Size, Text>) -> List<[Change]> {
+  var downloads = List<[Change]>(), first = 0
+  for end in 1..=log.size {
+    if checksums.has(end) {
+      downloads.push(log[first..end])
+      first = end
+    }
+  }
+
+  downloads
 }
 
 // The cursor of an app that has applied no changes.

@@ -1,4 +1,5 @@
 import ./changes { Removal, Row }
+import ./links { Link }
 import ./samples { day, download, pending, posted }
 
 fn Feed.see(edit self, listed: [Entry]) {
@@ -123,4 +124,49 @@ test "an app that asks only now and then always ends up with the latest download
     expect held.values().map(e => json.encode(e)).sorted()
       == listed.map(e => json.encode(e)).sorted()
   }
+}
+
+// ## Links
+
+fn made(pending_id: Id, final_id: Id, at: Size) -> Made {
+  Made { link: Link { pending: pending_id, final: final_id }, at }
+}
+
+// Id 1 is removed and linked to id 2. Id 3 is still pending, and id 4 was removed with no link.
+fn feed_with_a_link() -> Feed {
+  var feed = Feed("visa")
+  (final, books) = (posted(6, 450, "Cafe"), pending(6, 900, "BOOKS"))
+  feed.see([pending(5, 450, "CAFE")])
+  feed.see([])
+  feed.see([final, books, pending(6, 100, "FUEL")])
+  feed.see([final, books])
+  feed
+}
+
+test "a link is dated by the download that made it, and stays when its final entry goes" {
+  var feed = feed_with_a_link()
+  expect feed.history.links == [made(1, 2, 5)]
+
+  feed.see([])
+  feed.see([posted(6, 450, "Cafe")])
+  expect feed.history.links == [made(1, 2, 5)]
+}
+
+test "a history from before links gets them from its next download that changes something" {
+  earlier = feed_with_a_link()
+  var feed = Feed.restore(History { ..earlier.history, links: [] }) else panic("it needs no links")
+  feed.see(earlier.statement.values())
+  expect feed.history.links.is_empty()
+
+  feed.see(earlier.statement.values() + [posted(9, 9900, "Gym")])
+  expect feed.history.links == [made(1, 2, 7)]
+}
+
+test "a history isn't restored if its links contradict it or each other" {
+  history = feed_with_a_link().history
+  expect Feed.restore(History { ..history, links: [made(4, 2, 6)] }) is not none
+
+  wrong = each(made(1, 2, 7), made(1, 1, 5), made(1, 3, 5), made(3, 2, 5), made(1, 5, 5))
+  expect Feed.restore(History { ..history, links: [wrong] }) is none
+  expect Feed.restore(History { ..history, links: [made(1, 2, 5), made(4, 2, 6)] }) is none
 }
