@@ -7,7 +7,7 @@ import ./changes { Change, Id, Statement, after_applying }
 import ./entry { Entry }
 import ./linkable
 import ./linking
-import ./links { Made }
+import ./links { Link, Made }
 import ./pages { Download }
 import ./reconcile
 
@@ -195,4 +195,32 @@ pub fn Feed.changes_since(self, position: Size) -> List<Change> {
   }
 
   news
+}
+
+// Whether an app that has applied the log up to `position` is sent this link.
+pub spec fn Feed.is_due(self, made: Made, position: Size) -> Bool {
+  position < made.at <= @history.log.size
+    and changes.mentions(@history.log[..position], made.link.pending)
+    and @statement.has(made.link.final)
+}
+
+// Returns the links that go with `changes_since(position)`, in order of pending id.
+pub fn Feed.links_since(self, position: Size) -> List<Link> {
+  require position <= @history.log.size
+  claim every link: Link {
+    result.has(link) == any made in @history.links { made.link == link and @is_due(made, position) }
+  }
+
+  claim every at in 1..result.size { result[at - 1].pending <= result[at].pending }
+
+  var due = List<Link>()
+  for made in @history.links {
+    if made.at > position and @statement.has(made.link.final) { due.push(made.link) }
+  }
+
+  if due.is_empty() { return [] }
+  added = Set.of(@history.log[..position].map(change => change.id()))
+  due.retain(link => added.has(link.pending))
+  due.sort_by_int(link => link.pending)
+  due
 }

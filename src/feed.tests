@@ -1,5 +1,4 @@
 import ./changes { Removal, Row }
-import ./links { Link }
 import ./samples { day, download, pending, posted }
 
 fn Feed.see(edit self, listed: [Entry]) {

@@ -248,6 +248,94 @@ test "a download that fails partway removes nothing, and the next one catches up
   })
 }
 
+// ## Links
+
+// Starts a worker on day 0, which downloads for every request.
+fn start_linking(options: Str = "") -> HostProcess {
+  move_clock(day(0).start_of_day() - time.date(Clock.now()).start_of_day())
+  start_command("state --fresh-for 0s {options}")
+}
+
+// Has the bank list these entries, and asks. Returns the answer in short, as in "-1 +2 1→2".
+fn App.sees(edit self, process: HostProcess, take listed: List<Entry>) -> Text {
+  Peers.cards[@card] = listed
+  earlier = process.stdout().size
+  :current(update) = @ask(process) else panic("not current: {process.stdout()}")
+  expect process.stdout()[earlier..].contains("links") == not update.links.is_empty()
+
+  told = update.changes.map(change => match change {
+    :added(row) => "+{row.id}"
+    :changed(row) => "~{row.id}"
+    :removed(removal) => "-{removal.id}"
+  })
+
+  (told + update.links.map(link => "{link.pending}→{link.final}")).join(" ")
+}
+
+test "a purchase that vanished before it posted is linked, after a restart and just once" {
+  with_bank(() => {
+    var app = App {}, newcomer = App {}
+    first_run = start_linking()
+    expect app.sees(first_run, [pending(-4, 2000, "TST* LUIGIS")]) == "+1"
+    var after_first = copy app
+    expect app.sees(first_run, []) == "-1"
+    var after_second = copy app
+    finish(first_run)
+
+    second_run = start_linking()
+    dinner = posted(-2, 2400, "Luigi's Trattoria")
+    expect app.sees(second_run, [dinner]) == "+2 1→2"
+    expect after_first.sees(second_run, [dinner]) == "-1 +2 1→2"
+    expect newcomer.sees(second_run, [dinner]) == "+2"
+
+    corrected = Entry { ..dinner, amount: 2300 }
+    expect app.sees(second_run, []) == "-2"
+    expect app.sees(second_run, [corrected]) == "+3"
+    expect after_second.sees(second_run, [corrected]) == "+3"
+    finish(second_run)
+  })
+}
+
+test "a purchase that was listed both ways is linked, if its final entry is later and no correction" {
+  (purchase, final) = (pending(-3, 5000, "Whole Foods"), posted(-2, 5000, "Whole Foods"))
+  with_bank(() => {
+    process = start_linking()
+    var plain = App { card: "a" }, together = App { card: "b" }, corrected = App { card: "c" }
+    expect plain.sees(process, [purchase]) == "+1"
+    expect plain.sees(process, [purchase, final]) == "+2"
+    expect plain.sees(process, [final]) == "-1 1→2"
+
+    expect together.sees(process, [purchase, final]) == "+1 +2"
+    expect together.sees(process, [final]) == "-1"
+
+    expect corrected.sees(process, [purchase, posted(-9, 700, "Whole Foods")]) == "+1 +2"
+    expect corrected.sees(process, [purchase, final]) == "-2 +3"
+    expect corrected.sees(process, [final]) == "-1"
+    finish(process)
+  })
+}
+
+fn pending_fares(days: [Int]) -> List<Entry> { days.map(on => pending(on, 290, "MTA")) }
+fn posted_fares(days: [Int]) -> List<Entry> { days.map(on => posted(on, 290, "MTA")) }
+
+test "daily fares are linked by their dates, and identical ones once there are as many" {
+  with_bank(() => {
+    process = start_linking()
+    var dated = App { card: "a" }, redated = App { card: "b" }, twins = App { card: "c" }
+    expect dated.sees(process, pending_fares([-5, -4, -3])) == "+1 +2 +3"
+    expect dated.sees(process, posted_fares([-5, -4, -3])) == "-1 -2 -3 +4 +5 +6 1→4 2→5 3→6"
+
+    expect redated.sees(process, pending_fares([-5, -4, -3])) == "+1 +2 +3"
+    expect redated.sees(process, posted_fares([-2, -1, 0])) == "-1 -2 -3 +4 +5 +6"
+
+    expect twins.sees(process, pending_fares([-5, -5])) == "+1 +2"
+    expect twins.sees(process, []) == "-1 -2"
+    expect twins.sees(process, posted_fares([-2])) == "+3"
+    expect twins.sees(process, posted_fares([-2, -2])) == "+4 1→3 2→4"
+    finish(process)
+  })
+}
+
 // ## Full downloads
 
 fn was_asked_from(first: Int) -> Bool { Peers.asked_from == "{day(first)}" }

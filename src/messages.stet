@@ -2,6 +2,7 @@
 import json { Json }
 import ./changes { Change, Id, after_applying }
 import ./feed { Card, Feed }
+import ./links { Link }
 
 pub data Request { app: Text, card: Card, cursor: Text = feed.start }
 
@@ -23,7 +24,10 @@ pub data Update {
   after: Text,
   cursor: Text,
   changes: List<Change>,
+  links: List<Link> = [],
 }
+
+pub Update is Json { omits_defaults = true }
 
 pub data Refusal { app: Text, card: Card, problem: Text }
 pub data BadLine { line: Int, problem: Text }
@@ -59,6 +63,21 @@ pub fn answer(request: Request, source: Feed, problem: Text?) -> Answer {
     }
   }
 
+  // It has just the links that are due, and each leads from an entry that the app is left without
+  // to a final one that it's left with.
+  claim if source.position_of(request.cursor) is some(position) {
+    result is :current(update) | :stale(update) and every link: Link {
+      update.links.has(link)
+        == any made in source.history.links { made.link == link and source.is_due(made, position) }
+    }
+  }
+
+  claim if result is :current(update) | :stale(update) {
+    every link in update.links {
+      not source.statement.has(link.pending) and source.statement.get(link.final)?.status == :posted
+    }
+  }
+
   claim if result is :current(update) | :stale(update) {
     update.app == request.app
       and update.card == request.card
@@ -86,6 +105,7 @@ pub fn answer(request: Request, source: Feed, problem: Text?) -> Answer {
     after: request.cursor,
     cursor: source.cursor(),
     changes: source.changes_since(position),
+    links: source.links_since(position),
   }
 
   if problem is none { :current(update) } else { :stale(update) }

@@ -1,4 +1,5 @@
-import ./samples { day, download, posted }
+import ./entry { Entry }
+import ./samples { day, download, pending, posted }
 
 fn answer_to(line: Str, problem: Text? = none) -> Text {
   var source = Feed("visa")
@@ -16,6 +17,20 @@ test "a request with no cursor gets everything" {
 test "after a failed download, the answer is stale and says why" {
   expect answer_to(`{"app":"penny","card":"visa"}`, "no reply")
     .starts_with(`{"status":"stale","app":"penny","card":"visa","problem":"no reply","as_of":`)
+}
+
+test "links follow the changes, in a stale answer too" {
+  var source = Feed("visa"), cursors = List<Text>()
+  downloads: List<List<Entry>> = [[pending(5, 450, "CAFE")], [], [posted(5, 450, "Cafe")]]
+  for listed in downloads {
+    cursors.push(source.cursor())
+    source.record(download(1, 31, listed), day(6).start_of_day(), is_full: true)
+  }
+
+  request = Request { app: "penny", card: "visa", cursor: cursors[2] }
+  problem: Text? = each(none, "no reply")
+  expect json.encode(answer(request, source, problem))
+    .ends_with(`"status":"posted"}}],"links":[{"pending":1,"final":2}]}`)
 }
 
 test "an unknown cursor gets no changes" {
