@@ -71,7 +71,8 @@ pub fn Feed.restore(take history: History) -> Feed? {
 pub proof fn is_restorable(feed: Feed) { claim Feed.restore(feed.history) is not none }
 
 // Adds whatever the download shows to have changed, and if anything has, the links that are clear.
-pub fn Feed.record(edit self, download: Download, began: Moment, is_full: Bool) {
+// `holds` has the pending amounts that may be linked to any final one.
+pub fn Feed.record(edit self, download: Download, began: Moment, is_full: Bool, holds: [Int] = []) {
   // The statement reproduces the download, with as many copies of each entry as it lists.
   claim every entry: Entry {
     if download.days.first <= entry.date <= download.days.last {
@@ -135,7 +136,7 @@ pub fn Feed.record(edit self, download: Download, began: Moment, is_full: Bool) 
     @history.checksums[@history.log.size] = codec.hex(digest[..8])
 
     links.extend(edit @history.links, @statement, next_id, @history.log.size, linked => {
-      linking.propose(linkable.sides(by_download(@history.log, @history.checksums), linked), [])
+      linking.propose(linkable.sides(by_download(@history.log, @history.checksums), linked), holds)
     })
   }
 }

@@ -26,16 +26,19 @@ data Options {
   downloads: Count = 4,         // how many cards to download at once
   requests: Count = 30,         // how many requests the bank allows in each period
   per: Period = 1m,             // the length of that period
+  holds: List<Amount> = [],     // a pending amount that may post as any other, such as a fuel hold
 }
 
 type Count = Int where 1 <= it <= 1_000_000
+type Amount = Int where it >= 1
 type Period = Duration where 1ms <= it <= 744h
 
 Options is cli.Cli {
   folder as "FOLDER",
   fresh_for as "--fresh-for DURATION",
   full_every as "--full-every DURATION",
-  per as "--per DURATION"
+  per as "--per DURATION",
+  holds as "--hold AMOUNT"
 }
 
 fn main() -> u8 {
@@ -59,6 +62,7 @@ fn main() -> u8 {
     store: feeds,
     schedule: Schedule { fresh_for, full_every, history_days, overlap_days },
     max_downloads: options.downloads,
+    holds: options.holds.map(amount => Int(amount)),
   }.run() catch e {
     return match e {
       OutputLost(lost) => io.report(3, "statement-feed: answers were lost: {lost.cause}")

@@ -336,6 +336,48 @@ test "daily fares are linked by their dates, and identical ones once there are a
   })
 }
 
+fn fuel_holds() -> List<Entry> {
+  [pending(-3, 100, "SHELL OIL"), pending(-3, 17_500, "EXXON"), pending(-3, 200, "CHEVRON")]
+}
+
+fn fuel_bills() -> List<Entry> {
+  [
+    posted(-1, 4510, "SHELL OIL"),
+    posted(-1, 6200, "EXXON"),
+    posted(-1, 3000, "CHEVRON"),
+    posted(-1, -800, "SHELL OIL"),
+  ]
+}
+
+test "a hold is linked to its bill if --hold gives its amount, and the changes are the same" {
+  (options, links) = each(("--hold 100 --hold 17500", " 1→4 2→5"), ("", ""))
+  with_bank(() => {
+    var app = App {}
+    process = start_linking(options)
+    expect app.sees(process, fuel_holds()) == "+1 +2 +3"
+    expect app.sees(process, fuel_bills()) == "-1 -2 -3 +4 +5 +6 +7{links}"
+    finish(process)
+  })
+}
+
+test "a restart with other holds undoes no link, and makes new ones only once something changes" {
+  with_bank(() => {
+    var app = App {}
+    first_run = start_linking("--hold 17500")
+    _ = app.sees(first_run, fuel_holds())
+    var absent = copy app
+    expect app.sees(first_run, fuel_bills()) == "-1 -2 -3 +4 +5 +6 +7 2→5"
+    finish(first_run)
+
+    second_run = start_linking("--hold 100")
+    expect app.sees(second_run, fuel_bills()) == ""
+    later = fuel_bills() + [posted(-3, 17_500, "EXXON")]
+    expect app.sees(second_run, later) == "+8 1→4"
+    expect absent.sees(second_run, later) == "-1 -2 -3 +4 +5 +6 +7 +8 1→4 2→5"
+    finish(second_run)
+  })
+}
+
 // ## Full downloads
 
 fn was_asked_from(first: Int) -> Bool { Peers.asked_from == "{day(first)}" }
@@ -1276,6 +1318,20 @@ test "--full-every takes a length of time" {
     ("--full-every=-1s", "length"),
     ("--full-every", "value"),
     ("--full-every 0s", "BANK_URL"),
+  )
+  scenarios.run(main, autostart: false, () => {
+    run = run_command("feeds {option}")
+    expect run.exit_code == 2 and run.stdout == "" and run.stderr.contains(complaint)
+  })
+}
+
+test "--hold takes a whole number of 1 or more, and may be repeated" {
+  (option, complaint) = each(
+    ("--hold 0", "--hold"),
+    ("--hold -100", "--hold"),
+    ("--hold 100 --hold 1.50", "integer"),
+    ("--hold", "value"),
+    ("--hold 100 --hold 17500", "BANK_URL"),
   )
   scenarios.run(main, autostart: false, () => {
     run = run_command("feeds {option}")

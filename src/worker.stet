@@ -20,7 +20,13 @@ import ./schedule { Schedule }
 import ./store { Store, StoreError }
 import ./waiting { Waiting }
 
-pub data Worker { bank: Bank, store: Store, schedule: Schedule, max_downloads: Size }
+pub data Worker {
+  bank: Bank,
+  store: Store,
+  schedule: Schedule,
+  max_downloads: Size,
+  holds: List<Int>,
+}
 
 // Standard output can't be written, so answers are being lost.
 pub data OutputLost { cause: io.Error }
@@ -263,24 +269,24 @@ fn Worker.download(self, card: Card) -> Outcome {
   }
 
   // They're the schedule's days for that feed, at the time that's recorded as the download's.
-  claim before Feed.record(seen, recorded, at, _) {
+  claim before Feed.record(seen, recorded, at, _, _) {
     recorded.days == @schedule.days_to_download(seen, at)
   }
 
   // A download is recorded as full just if one was due, and it then went back over the history.
-  claim before Feed.record(seen, recorded, at, is_full) {
+  claim before Feed.record(seen, recorded, at, is_full, _) {
     is_full == @schedule.is_full_due(seen, at)
       and if is_full { @schedule.reaches_history(recorded.days, at) }
   }
 
-  claim before Feed.record(seen, recorded, _, _) {
+  claim before Feed.record(seen, recorded, _, _, _) {
     last Store.load returned loaded
       and identical(loaded, seen)
       and reaches_every_pending(recorded.days, seen)
   }
 
   // Nothing is recorded or saved unless the download was complete.
-  claim before Feed.record(_, recorded, _, _) {
+  claim before Feed.record(_, recorded, _, _, _) {
     last Bank.download returned whole and identical(whole, recorded)
   }
 
@@ -309,7 +315,7 @@ fn Worker.download(self, card: Card) -> Outcome {
 
   // No app hears of a change that hasn't been saved.
   claim if succeeds {
-    after Feed.record(_, _, _, _) returned _ { Store.save returned _ }
+    after Feed.record(_, _, _, _, _) returned _ { Store.save returned _ }
   }
 
   var source = @store.load(card)
@@ -321,7 +327,7 @@ fn Worker.download(self, card: Card) -> Outcome {
     return :stale(source, e.problem)
   }
 
-  source.record(complete, began, is_full: @schedule.is_full_due(source, began))
+  source.record(complete, began, is_full: @schedule.is_full_due(source, began), holds: @holds)
   @store.save(source)
   :current(source)
 }
