@@ -10,6 +10,7 @@ import server/scenarios {
 }
 import ./changes { Change, Id, Removal, Row }
 import ./entry { Entry }
+import ./links { Link }
 import ./messages { Answer, Request, Update }
 import ./pages { Page }
 import ./samples { day, pending, posted }
@@ -80,6 +81,7 @@ type App {
   card: Text = "visa",
   cursor: Text = "0",
   held: Map<Id, Entry> = Map(),
+  links: List<Link> = [],
 }
 
 fn App.request(self) -> Text {
@@ -96,6 +98,13 @@ fn App.apply(edit self, update: Update) {
     }
 
     if change is :added(row) | :changed(row) { @held[row.id] = row.entry }
+  }
+
+  for link in update.links {
+    expect not @held.has(link.pending) and @held[link.final].status is :posted
+    ids = @links.flat_map(earlier => [earlier.pending, earlier.final])
+    expect not ids.has(link.pending) and not ids.has(link.final)
+    @links.push(link)
   }
 
   @cursor = update.cursor
@@ -375,6 +384,54 @@ test "a restart with other holds undoes no link, and makes new ones only once so
     expect app.sees(second_run, later) == "+8 1→4"
     expect absent.sees(second_run, later) == "-1 -2 -3 +4 +5 +6 +7 +8 1→4 2→5"
     finish(second_run)
+  })
+}
+
+// The last build without links wrote this. Id 3 came with the purchases, and id 4 after they went.
+const file_before_links = `{"card":"visa","as_of":"2027-01-09T13:56:30.448224Z",`
+  + `"full_as_of":"2027-01-09T13:56:30.415321Z","log":[{"type":"added","id":1,"entry":`
+  + `{"date":"2027-01-04","amount":2000,"merchant":"DINER","status":"pending"}},`
+  + `{"type":"added","id":2,"entry":`
+  + `{"date":"2027-01-04","amount":450,"merchant":"CAFE","status":"pending"}},`
+  + `{"type":"added","id":3,"entry":`
+  + `{"date":"2027-01-05","amount":450,"merchant":"Cafe","status":"posted"}},`
+  + `{"type":"removed","id":1},{"type":"removed","id":2},{"type":"added","id":4,"entry":`
+  + `{"date":"2027-01-06","amount":2400,"merchant":"Diner","status":"posted"}}],"next_id":5,`
+  + `"checksums":[[3,"642cac5ff9f55a79"],[5,"18e0858ee05e987e"],[6,"39874edbd1403555"]]}`
+
+test "a card's file and cursor from before links still work, and what they hold is linked" {
+  with_bank(() => {
+    expect run_command("state") == CommandResult {}
+    write_file("state/cards/visa.json", file_before_links)
+    (cafe, diner) = (posted(-54, 450, "Cafe"), posted(-53, 2400, "Diner"))
+    var app = App { cursor: "6-39874edbd1403555", held: Map.of_pairs([(3, cafe), (4, diner)]) }
+
+    process = start_linking()
+    expect app.sees(process, [cafe, diner]) == ""
+    expect app.sees(process, [cafe, diner, posted(0, 900, "Books")]) == "+5 1→4"
+    finish(process)
+  })
+}
+
+test "apps that share a download each get the links for their own cursor" {
+  with_bank(() => {
+    var early = App { name: "early" }, late = App { name: "late" }
+    process = start_linking("--hold 100 --hold 17500")
+    _ = early.sees(process, fuel_holds()[..1])
+    _ = late.sees(process, fuel_holds())
+
+    Peers.cards["visa"] = fuel_bills()
+    Peers.slow_cards.add("visa")
+    var apps = [early, late, App { name: "new" }]
+    process.type_text(apps.map(app => app.request()).join(""))
+    finish(process)
+    for at, answer in answers_in(process.stdout())[2..] {
+      :current(update) = answer else panic("not current: {process.stdout()}")
+      apps[at].apply(update)
+    }
+
+    expect apps.all(app => app.holds(fuel_bills()))
+    expect apps.map(app => app.links.map(link => link.pending)) == [[1], [1, 2], []]
   })
 }
 
@@ -1124,7 +1181,7 @@ fn FaultGroup.simulate(self, work: fn() -> CommandResult) -> CommandResult {
   }
 }
 
-test "whatever fails, apps hold a complete download, and their cursors outlast a power cut" {
+test "whatever fails, apps hold a complete download, and cursors and links outlast a power cut" {
   set_time_limit(120s)
   faults = each(FaultGroup.all)
   with_bank(() => {
@@ -1135,15 +1192,16 @@ test "whatever fails, apps hold a complete download, and their cursors outlast a
       Peers.cards[app.card] = wednesday()
     }
 
+    var absent = copy apps
     wait(48h)
 
     // The second run may find what the first one left half done.
     for is_faulty in [true, false] {
       input = apps.map(app => app.request()).join("")
       run = if is_faulty {
-        faults.simulate(() => run_command("state", input: input))
+        faults.simulate(() => run_command("state --hold 100", input: input))
       } else {
-        run_command("state", input: input)
+        run_command("state --hold 100", input: input)
       }
 
       for edit app in apps { app.apply_whole_lines(run.stdout) }
@@ -1152,6 +1210,10 @@ test "whatever fails, apps hold a complete download, and their cursors outlast a
     power_loss()
     wait(1h)
     for edit app in apps { expect app.refresh().is_empty() and app.holds(wednesday()) }
+
+    // These runs have no --hold, so the fuel's link can only come from the file.
+    for edit app in absent { _ = app.refresh() }
+    expect (apps[..] + absent).all(app => app.links == [Link { pending: 5, final: 6 }])
   })
 }
 
