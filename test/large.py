@@ -1,5 +1,5 @@
 #!/usr/bin/env python3
-"""Runs the built program, over real HTTP, on one very busy card and on many requests at once."""
+"""Runs the built program, over real HTTP, on very busy cards and on many requests at once."""
 import datetime
 import json
 import os
@@ -79,6 +79,46 @@ def busy_card(pending_count=3_000, posted_count=50_000):
     assert tally(apply(held, second).values()) == tally(cards["fleet"])
 
 
+def follow(card, *lists):
+    """Downloads each list in turn, and returns the entries that the last answer links."""
+    request = {"app": "penny", "card": card}
+    held, seen = {}, {}
+    for listed in lists:
+        cards[card] = listed
+        began = time.monotonic()
+        [answer] = ask([request], "--fresh-for", "0s", "--hold", "100")
+        assert time.monotonic() - began < 30, f"{card} was slow"
+        request["cursor"] = answer["cursor"]
+        seen.update(apply(held, answer))
+        assert tally(held.values()) == tally(listed)
+    return [(seen[link["pending"]], seen[link["final"]]) for link in answer.get("links", [])]
+
+
+def many_merchants(count=53_000):
+    """Every purchase vanishes before it posts, and only the names' later words tell them apart."""
+    purchases = [entry(3, 2000, f"SQ *CITY {shop(n).upper()}", "pending") for n in range(count)]
+    finals = [entry(1, 2400, f"City {shop(n)} Oakland", "posted") for n in range(count)]
+    assert follow("merchants", purchases, [], finals) == list(zip(purchases, finals))
+
+
+def one_merchant(count=26_500):
+    """Every hold is a rival for every bill. The other purchases have only their amounts to go by."""
+    holds = [entry(1, 100, f"SHELL OIL {n:05}", "pending") for n in range(count)]
+    bills = [entry(1, 200_000 + n, "Shell Oil", "posted") for n in range(count)]
+    purchases = [entry(3, 50_000 + n, "SHELL", "pending") for n in range(count)]
+    finals = [entry(1, 50_000 + n, f"Shell {shop(n)}", "posted") for n in range(count)]
+    assert follow("fuel", holds + purchases, [], bills + finals) == list(zip(purchases, finals))
+
+
+def many_corrections(count=50_000):
+    """The bank corrects every final entry, so only the one at another merchant may be linked."""
+    before = [entry(2, 2000, shop(n), "posted") for n in range(count)]
+    after = [entry(2, 2100, shop(n), "posted") for n in range(count + 1)]
+    purchases = [entry(3, 2100, shop(n), "pending") for n in range(count - 2_999, count + 1)]
+    linked = follow("corrected", before + purchases, before, after)
+    assert linked == [(purchases[-1], after[-1])]
+
+
 def many_requests(card_count=1_000, app_count=20):
     """Each card is downloaded once, however many apps ask."""
     names = [f"card-{n}" for n in range(card_count)]
@@ -95,4 +135,7 @@ def many_requests(card_count=1_000, app_count=20):
 if __name__ == "__main__":
     bank.start(int(os.environ["PORT"]), activity, page_size=500)
     busy_card()
+    many_merchants()
+    one_merchant()
+    many_corrections()
     many_requests()
