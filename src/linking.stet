@@ -54,30 +54,47 @@ fn Round.clear_pairs(
   final: [Group],
   blocks: [Block],
 ) -> List<(Size, Size)> {
-  var candidate_counts = List.filled(pending.size, 0), rival_counts = List.filled(final.size, 0)
-  var first_candidate = Map<Size, Size>()
+  // Two candidates are enough to leave a purchase in doubt.
+  var candidates = List.filled(pending.size, List<Size>())
+  @visit_candidates(pending, final, blocks, (earlier, later) => {
+    candidates[earlier].push(later)
+    candidates[earlier].size < 2
+  })
+
+  var pairs = List<(Size, Size)>()
+  for earlier, found in candidates {
+    if found is [only] { pairs.push((earlier, only)) }
+  }
+
+  // Rivals are counted for just these final entries, since a busy merchant's may fit every
+  // purchase.
+  var rival_counts = Map.of(pairs, pair => (pair.1, 0))
+  narrowed =
+    blocks.map(block => Block { ..block, right: block.right.filter(at => rival_counts.has(at)) })
+  @visit_candidates(pending, final, narrowed, (_, later) => {
+    rival_counts[later] += 1
+    true
+  })
+
+  pairs.filter(pair => rival_counts[pair.1] == 1)
+}
+
+// Visits the pairs of groups that fit. If `visit` returns false, it goes on to the next purchase.
+fn Round.visit_candidates(
+  self,
+  pending: [Group],
+  final: [Group],
+  blocks: [Block],
+  visit: fn(Size, Size) -> Bool,
+) {
   newest = final.map(group => group.members[group.members.size - 1].added_by)
   for block in blocks {
     for earlier in block.left {
       oldest = pending[earlier].members[0].added_by
-      for fitting in @fitting(pending[earlier].entry, block.right, final) {
-        for later in fitting {
-          if newest[later] <= oldest { continue }
-          candidate_counts[earlier] += 1
-          rival_counts[later] += 1
-          if candidate_counts[earlier] == 1 { first_candidate[earlier] = later }
-        }
-      }
+      _ = @fitting(pending[earlier].entry, block.right, final)
+        .all(part => part.all(later => newest[later] <= oldest or visit(earlier, later)))
     }
   }
-
-  first_candidate.filter_map((earlier, later) => {
-    if candidate_counts[earlier] == 1 and rival_counts[later] == 1 {
-      (earlier, later)
-    } else {
-      none
-    }
-  })
 }
 
 // Returns the parts of `sorted`, which has positions in `final`, whose dates and amounts fit.
