@@ -212,16 +212,51 @@ pub fn Feed.links_since(self, position: Size) -> List<Link> {
     result.has(link) == any made in @history.links { made.link == link and @is_due(made, position) }
   }
 
-  claim every at in 1..result.size { result[at - 1].pending <= result[at].pending }
+  claim every at in 1..result.size { result[at - 1].pending < result[at].pending }
 
-  var due = List<Link>()
-  for made in @history.links {
-    if made.at > position and @statement.has(made.link.final) { due.push(made.link) }
+  if @history.links.all(made => made.at <= position) { return [] }
+  added = Set.of(@history.log[..position].map(change => change.id()))
+  prove every id: Id {
+    added.has(id) == changes.mentions(@history.log[..position], id)
   }
 
-  if due.is_empty() { return [] }
-  added = Set.of(@history.log[..position].map(change => change.id()))
-  due.retain(link => added.has(link.pending))
+  var due = List<Link>()
+  for at, made in @history.links {
+    invariant every link: Link {
+      due.has(link) == any earlier in @history.links[..at] {
+        earlier.link == link and @is_due(earlier, position)
+      }
+    }
+
+    invariant due.all_distinct(link => link.pending)
+
+    if made.at > position and added.has(made.link.pending) and @statement.has(made.link.final) {
+      due.push(made.link)
+    }
+  }
+
+  spec unsorted = due
   due.sort_by_int(link => link.pending)
+  proof permutation_distinct(due, unsorted, link => link.pending)
   due
+}
+
+spec fn differ_only_in_links(first: Feed, second: Feed) -> Bool {
+  identical(first.statement, second.statement)
+    and identical(History { ..first.history, links: [] }, History { ..second.history, links: [] })
+}
+
+// This is only for its proof: links and holds make no difference to changes, ids or cursors.
+pub fn records_alike(
+  edit first: Feed,
+  edit second: Feed,
+  download: Download,
+  began: Moment,
+  is_full: Bool,
+  holds: [Int],
+) {
+  claim if differ_only_in_links(old first, old second) { differ_only_in_links(first, second) }
+
+  first.record(download, began, is_full, holds)
+  second.record(download, began, is_full, holds: [])
 }

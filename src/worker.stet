@@ -294,6 +294,11 @@ fn Worker.download(self, card: Card) -> Outcome {
     saved.history.card == card and last Bank.download returned whole and reproduces(saved, whole)
   }
 
+  // A save keeps every link that the file had.
+  claim before Store.save(_, saved) {
+    last Store.load returned loaded and saved.history.links.starts_with(loaded.history.links)
+  }
+
   claim Feed.record.calls.size <= 1
 
   // Apps are answered from the very feed that was saved. If the download failed, they're answered
