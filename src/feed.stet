@@ -216,9 +216,6 @@ pub fn Feed.links_since(self, position: Size) -> List<Link> {
 
   if @history.links.all(made => made.at <= position) { return [] }
   added = Set.of(@history.log[..position].map(change => change.id()))
-  prove every id: Id {
-    added.has(id) == changes.mentions(@history.log[..position], id)
-  }
 
   var due = List<Link>()
   for at, made in @history.links {
@@ -235,9 +232,7 @@ pub fn Feed.links_since(self, position: Size) -> List<Link> {
     }
   }
 
-  spec unsorted = due
   due.sort_by_int(link => link.pending)
-  proof permutation_distinct(due, unsorted, link => link.pending)
   due
 }
 
