@@ -1,7 +1,8 @@
 # Notes
 
 ## Open questions
-None.
+- **Should a purchase that's still pending be a rival for a link?** The rules count only removed ones, so it isn't. If the bank drops one purchase and lists a similar one as both pending and final, the dropped one gets that final entry, for good.
+- **Should a hold come before an ordinary purchase?** By the rules it can. Only holds are rivals in a round for holds, and round 3 for the same date comes before round 1 for other dates. So a fuel hold takes a final entry of its own date, even if a shop purchase there the day before had just that amount.
 
 ## Rules that must always hold
 1. If I apply the changes that I'm sent, I have exactly what the bank listed in the latest complete download, however long I've been away. Days outside it stay as they were last seen.
@@ -36,6 +37,7 @@ None.
 - There are six rounds, each run once: 1, 2 and 3 for pairs with the same date, and then for pairs with any allowed date. A pair is linked only if each is the other's only candidate in that round. What a round links is no rival in later ones, and what stays in doubt may be linked by a later download.
 - Identical entries are one candidate, if any of them fits. They're paired in order of id if both sides have as many and every such pair fits, and otherwise not at all.
 - An answer has each link that was made after the app's cursor, if the pending purchase had been added by that cursor and the final entry is still in the feed. They're in order of pending id. If there are none, `links` is left out.
+- A cursor's checksum covers the changes, and not the links. So a folder that's put back from a copy, and then makes the same changes with other holds, accepts the same cursors though its links differ.
 
 ## Downloads
 - An ordinary one begins `--overlap-days` before the last download or the oldest pending purchase, whichever is earlier. A full one goes back `--history-days`, or further where an ordinary one would. All end tomorrow, by UTC.

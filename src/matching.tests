@@ -114,7 +114,7 @@ test "no id is given twice, and the bank's order doesn't matter" (
   }
 }
 
-// ## A plain model of NOTES.md's rules for linking
+// ## A plain model of NOTES.md's rules for keeping an id
 
 // Whether two entries could be one purchase. Here merchants are the same or plainly different.
 fn is_candidate(earlier: Entry, later: Entry, is_exact: Bool) -> Bool {
