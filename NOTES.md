@@ -1,8 +1,7 @@
 # Notes
 
 ## Open questions
-- **Should a purchase that's still pending be a rival for a link?** The rules count only removed ones, so it isn't. If the bank drops one purchase and lists a similar one as both pending and final, the dropped one gets that final entry, for good.
-- **Should a hold come before an ordinary purchase?** By the rules it can. Only holds are rivals in a round for holds, and round 3 for the same date comes before round 1 for other dates. So a fuel hold takes a final entry of its own date, even if a removed shop purchase there from the day before had just that amount.
+None.
 
 ## Rules that must always hold
 1. If I apply the changes that I'm sent, I have exactly what the bank listed in the latest complete download, however long I've been away. Days outside it stay as they were last seen.
