@@ -13,6 +13,7 @@ None.
 7. Asking about a failing card more often doesn't get it more downloads than one in each `--fresh-for`, within a run.
 8. No id is ever in two links, and a link is never changed or lost, even by a crash or a restart with other options.
 9. If I ignore `links`, I get the same statuses, ids and changes as if there were none.
+10. With `--wait-out`, I'm never left waiting for the end of a pause that has more than that left. Without it, my answers wait out every pause.
 
 ## Keeping an id
 - A pending purchase passes its id on only if it's no longer listed, and only to an entry that's new in the same download.
@@ -47,10 +48,18 @@ None.
 - A list of n pages takes 2n − 1 requests. If it changes meanwhile, it's read again, up to three times in all.
 - A page is tried up to four times after a 429, a 5xx, a broken connection or 30 seconds with no reply. Any other status but 200, even 404, fails the download, and so does a page of over 16 MiB.
 - A page may come with no length. If it then isn't whole JSON, it counts as a broken connection.
-- A 429, or a 503 with Retry-After, pauses all cards for the time that it gives, up to a day, or else for one `--per`. Their answers wait too. If the pause can't be saved, it still holds for this run, and the card that was refused is `unavailable`.
+- A 429, or a 503 with Retry-After, pauses all cards for the time that it gives, up to a day, or else for one `--per`. Their answers wait too, unless it's a long pause. If the pause can't be saved, it still holds for this run, and the card that was refused is `unavailable`.
 - A request counts from when it leaves until one `--per` after it ends, whether by a reply, a failure or the time limit. So some allowance goes unused.
 - After a restart, the last period's requests count as if they'd just been made, and a pause goes on for the rest of its time. If the clock has been put back to before the pause began, it begins again, once.
 - A request that had its turn when the worker was killed may still be on its way. It counts from the next start, however much later that is, for its time limit of 30 seconds and then one `--per`.
+
+## Long pauses
+- A pause is long while more than `--wait-out` is left of it, even if it's from before a restart. Without the option, none is.
+- During one, a request that would wait for the bank is answered at once from its card's saved feed. It's `stale`, with the problem "the bank asked for a pause". A fresh card is still `current`, and one whose download has just failed keeps its own problem.
+- The requests that were waiting when it began get that answer too, whether for a download, the allowance or another try, and their downloads are dropped. That holds even if the pause is no longer long by the time that they're all answered. A request that joins them meanwhile shares their answer.
+- The card that the bank refused gets that answer even on a page's last try.
+- A reply that's on its way is awaited. It may complete its download, or fail it for good as at any other time. If the download needs another request, it's dropped if the pause is still long, and otherwise goes on.
+- A dropped download isn't a failed one, so it begins no wait for its card and rule 7 doesn't count it. Nothing of it is saved, and it isn't taken up again until an app asks. A request that it hadn't sent yet doesn't count against the allowance.
 
 ## Requests and files
 - A card's name is 1 to 128 ASCII letters, digits, hyphens or underscores. A request with an unknown field is invalid, and blank lines are skipped.
