@@ -3,14 +3,23 @@
 // after it ends.
 import rate_limit { WindowLimit }
 
-pub shared port Turns = Allowance { take_turn, end, count_until, pause_until, pause_end }
+pub shared port Turns = Allowance {
+  take_turn,
+  end,
+  count_until,
+  pause_until,
+  pause_end,
+  cuts_short,
+}
 
 pub type Allowance {
   limit: WindowLimit,
+  wait_out: Duration?,  // A pause is long while more than this is left of it.
   // When each request stops counting, which is in the distant future while it's under way.
   counting: Map<TurnId, MonotonicTime> = Map(),
   next_id: TurnId = 0,
   paused_until: MonotonicTime = MonotonicTime.distant_past(),
+  long_until: MonotonicTime? = none,  // When the latest long pause stops being long.
 }
   claim every id, _ in @counting { id < @next_id }
 
@@ -24,7 +33,9 @@ fn end_now(id: TurnId) { Turns.end(id, Clock.monotonic()) }
 
 pub type Decision = go(Turn) | ask_again_at(MonotonicTime)
 
-pub fn Allowance.new(limit: WindowLimit) -> Allowance { Allowance { limit } }
+pub fn Allowance.new(limit: WindowLimit, wait_out: Duration? = none) -> Allowance {
+  Allowance { limit, wait_out }
+}
 
 pub fn Allowance.take_turn(edit self, now: MonotonicTime) -> Decision {
   // No request is forgotten while it counts.
@@ -67,8 +78,16 @@ pub fn Allowance.count_until(edit self, until: MonotonicTime) -> TurnId {
 }
 
 // Never shortens an earlier pause.
-pub fn Allowance.pause_until(edit self, end: MonotonicTime) {
-  @paused_until = max(@paused_until, end)
+pub fn Allowance.pause_until(edit self, end: MonotonicTime, now: MonotonicTime) {
+  if end <= @paused_until { return }
+  @paused_until = end
+  if @wait_out is some(longest) and end - now > longest { @long_until = end - longest }
 }
 
 pub fn Allowance.pause_end(self) -> MonotonicTime { @paused_until }
+
+// Whether a pause has been long at any time since a wait for the bank began. It isn't enough to ask
+// if one is long now, since that may be over before a busy worker gets to the wait.
+pub fn Allowance.cuts_short(self, since: MonotonicTime) -> Bool {
+  @long_until is some(until) and since < until
+}

@@ -26,6 +26,7 @@ data Options {
   downloads: Count = 4,         // how many cards to download at once
   requests: Count = 30,         // how many requests the bank allows in each period
   per: Period = 1m,             // the length of that period
+  wait_out: Duration?,          // the longest pause that answers wait out, if not all of them
   holds: List<Amount> = [],     // a pending amount that may post as any other, such as a fuel hold
 }
 
@@ -38,6 +39,7 @@ Options is cli.Cli {
   fresh_for as "--fresh-for DURATION",
   full_every as "--full-every DURATION",
   per as "--per DURATION",
+  wait_out as "--wait-out DURATION",
   holds as "--hold AMOUNT"
 }
 
@@ -62,6 +64,7 @@ fn main() -> u8 {
     store: feeds,
     schedule: Schedule { fresh_for, full_every, history_days, overlap_days },
     max_downloads: options.downloads,
+    wait_out: options.wait_out,
     holds: options.holds.map(amount => Int(amount)),
   }.run() catch e {
     return match e {

@@ -1129,6 +1129,37 @@ test "a file from before pauses were saved is still read, and its requests count
   })
 }
 
+// ## Long pauses
+
+fn is_paused(answer: Answer) -> Bool {
+  answer is :stale(update) and update.problem == "the bank asked for a pause"
+}
+
+// Asks, and has to be answered within a second.
+fn App.ask_briefly(edit self, process: HostProcess) -> Answer {
+  began = Clock.now()
+  answer = @ask(process)
+  expect Clock.now() - began < 1s
+  answer
+}
+
+test "a pause from before a restart is waited out only once --wait-out or less is left" {
+  (refusal, pause) = each(pauses())
+  with_bank(() => {
+    kill_after_refusal(refusal)
+    var app = App { card: "a" }
+    process = start_command("state --wait-out 10s")
+    expect is_paused(app.ask_briefly(process))
+    wait(Peers.requests[0] + pause - 11s - Clock.now())
+    expect is_paused(app.ask_briefly(process))
+
+    wait(2s)
+    expect app.ask(process) is :current(_) and app.holds(monday())
+    expect pause <= Peers.requests[1] - Peers.requests[0] < pause + 1s
+    finish(process)
+  })
+}
+
 // ## Faults
 
 test "a purchase that posts in the middle of a download never makes another look removed" {
@@ -1380,6 +1411,19 @@ test "--full-every takes a length of time" {
     ("--full-every=-1s", "length"),
     ("--full-every", "value"),
     ("--full-every 0s", "BANK_URL"),
+  )
+  scenarios.run(main, autostart: false, () => {
+    run = run_command("feeds {option}")
+    expect run.exit_code == 2 and run.stdout == "" and run.stderr.contains(complaint)
+  })
+}
+
+test "--wait-out takes a length of time" {
+  (option, complaint) = each(
+    ("--wait-out soon", "length"),
+    ("--wait-out=-1s", "length"),
+    ("--wait-out", "value"),
+    ("--wait-out 0s", "BANK_URL"),
   )
   scenarios.run(main, autostart: false, () => {
     run = run_command("feeds {option}")

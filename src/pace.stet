@@ -17,6 +17,9 @@ pub const time_limit = 30s
 
 pub data Pace { limit: WindowLimit, file: Path }
 
+// More is left of a pause than answers wait out.
+pub data LongPause {}
+
 data Recent {
   requests: List<Moment> = [],  // When each one ended.
   pause: Pause? = none,
@@ -154,7 +157,15 @@ pub fn Pace.end_turn(self, take turn: Turn) {
   })
 }
 
-fn hold_back(length: Duration) { Turns.pause_until(Clock.monotonic() + length) }
+fn hold_back(length: Duration) {
+  now = Clock.monotonic()
+  Turns.pause_until(now + length, now)
+}
+
+// Ends a wait for the bank that began at `since`, if there's been a long pause.
+pub fn give_up_if_paused(since: MonotonicTime) {
+  if Turns.cuts_short(since) { fail LongPause {} }
+}
 
 // Holds back every download. If the bank didn't say for how long, it's for a whole period.
 pub fn Pace.pause(self, asked_for: Duration?) {

@@ -13,7 +13,7 @@ import ./entry { Entry }
 import ./failures { RecentFailures }
 import ./feed { Card, Feed }
 import ./messages { Answer, BadLine, Request }
-import ./pace { NextInLine }
+import ./pace { LongPause, NextInLine }
 import ./pages { Days, Download }
 import ./reconcile
 import ./schedule { Schedule }
@@ -25,6 +25,7 @@ pub data Worker {
   store: Store,
   schedule: Schedule,
   max_downloads: Size,
+  wait_out: Duration?,
   holds: List<Int>,
 }
 
@@ -75,7 +76,7 @@ pub fn Worker.run(self) -> Bool {
   with Requests = SharedRequests { waiting: Waiting() },
       Failures = RecentFailures(@schedule.fresh_for),
       Downloads = semaphore.Semaphore.new(@max_downloads),
-      Turns = Allowance(@bank.pace.limit),
+      Turns = Allowance(@bank.pace.limit, @wait_out),
       NextInLine = semaphore.Semaphore.new(1),
       Line = queue.Queue<Card>.new(Size.largest()),
       Answers = queue.Queue<Answer>.new(64) {
@@ -231,8 +232,13 @@ fn Worker.bring_up_to_date(self, card: Card, may_download: Bool) -> Outcome? {
 
   // The feed is loaded again after the wait, so that a long line of cards holds no memory.
   if @fresh_feed(card) is some(source) { return :current(source) }
-  if not may_download { return none }
-  semaphore.with_permit(Downloads, () => @download(card))
+  {
+    pace.give_up_if_paused(Clock.monotonic())
+    if not may_download { return none }
+    semaphore.with_permit(Downloads, () => @download(card))
+  } catch LongPause(_) {
+    :stale(@store.load(card), "the bank asked for a pause")
+  }
 }
 
 fn Worker.fresh_feed(self, card: Card) -> Feed? {
