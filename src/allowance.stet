@@ -2,6 +2,10 @@
 // arrives, which may be at any time until it ends. So here it counts from its turn until one period
 // after it ends.
 import rate_limit { WindowLimit }
+import tasks
+
+// Wakes the tasks that are waiting for the bank.
+pub const long_pause_began = tasks.Notify.new()
 
 pub shared port Turns = Allowance {
   take_turn,
@@ -81,7 +85,10 @@ pub fn Allowance.count_until(edit self, until: MonotonicTime) -> TurnId {
 pub fn Allowance.pause_until(edit self, end: MonotonicTime, now: MonotonicTime) {
   if end <= @paused_until { return }
   @paused_until = end
-  if @wait_out is some(longest) and end - now > longest { @long_until = end - longest }
+  if @wait_out is some(longest) and end - now > longest {
+    @long_until = end - longest
+    long_pause_began.wake_all()
+  }
 }
 
 pub fn Allowance.pause_end(self) -> MonotonicTime { @paused_until }

@@ -2,7 +2,7 @@
 import backoff
 import web
 import ./feed { Card }
-import ./pace { Pace, time_limit }
+import ./pace { Pace, back_off, give_up_if_paused, time_limit }
 import ./pages { Days, Download, Flaw, Page }
 
 pub type Bank { api: web.Client, pub readonly pace: Pace }
@@ -43,7 +43,7 @@ pub fn Bank.download(self, card: Card, days: Days) -> Download {
   var retries = backoff.Backoff.new(max_attempts: tries_per_download, first_delay: 1s)
   loop {
     return pages.download(days, number => @page(card, days, number)) catch Flaw(flaw) {
-      if flaw is :moved and retries.wait() { continue }
+      if flaw is :moved and back_off(edit retries) { continue }
       fail Incomplete { problem: flaw.message }
     }
   }
@@ -65,7 +65,7 @@ fn Bank.page(self, card: Card, days: Days, number: Int) -> Page {
   var retries = backoff.Backoff.new(max_attempts: tries_per_page, first_delay: 1s)
   loop {
     response = @request(card, days, number) else {
-      if retries.wait() { continue }
+      if back_off(edit retries) { continue }
       fail Incomplete { problem: "the bank didn't send page {number}" }
     }
 
@@ -76,7 +76,7 @@ fn Bank.page(self, card: Card, days: Days, number: Int) -> Page {
       }
     }
 
-    if response.status is 429 | 500..=599 and retries.wait() { continue }
+    if response.status is 429 | 500..=599 and back_off(edit retries) { continue }
     fail Incomplete { problem: "the bank answered page {number} with status {response.status}" }
   }
 }
@@ -105,8 +105,12 @@ fn Bank.request(self, card: Card, days: Days, number: Int) -> web.Response? {
     // `truncate_body`, a refusal whose body broke off would lose its Retry-After.
     web.Request { effect: :once, truncate_body: true, allow_close_delimited: true },
   )
-  if sent is :response(response) { @obey(response) }
+  ended = Clock.monotonic()
+  is_refused = sent is :response(refusal) and @obey(refusal)
   @pace.end_turn(turn)
+
+  // A long pause is no failure of the card's, even if this was the page's last try.
+  if is_refused { give_up_if_paused(ended) }
   if take sent is :response(response) and not is_broken_page(response) { response } else { none }
 }
 
@@ -121,9 +125,10 @@ fn address(card: Card, days: Days, number: Int) -> Url {
   "/cards/{card}/activity?from={days.first}&to={days.last}&page={number}"
 }
 
-fn Bank.obey(self, response: web.Response) {
+// Returns whether the response asked for a pause.
+fn Bank.obey(self, response: web.Response) -> Bool {
   asked_for = response.retry_after(Clock.now())
-  if response.status == 429 or (response.status == 503 and asked_for is not none) {
-    @pace.pause(asked_for)
-  }
+  is_pause = response.status == 429 or (response.status == 503 and asked_for is not none)
+  if is_pause { @pace.pause(asked_for) }
+  is_pause
 }

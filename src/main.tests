@@ -1160,6 +1160,165 @@ test "a pause from before a restart is waited out only once --wait-out or less i
   })
 }
 
+test "during a long pause a saved feed is sent with its links, even after a restart" {
+  with_bank(() => {
+    var app = App { card: "a" }, newcomer = App { card: "b" }
+    var lost = App { card: "a", cursor: "3-00" }
+    first_run = start_linking("--wait-out 10s")
+    expect app.sees(first_run, [pending(-4, 2000, "TST* LUIGIS")]) == "+1"
+    var absent = [copy app, copy app]
+    expect app.sees(first_run, []) == "-1"
+    dinner = posted(-2, 2400, "Luigi's Trattoria")
+    Peers.cards["a"] = [dinner]
+    :current(third) = app.ask(first_run) else panic("not current: {first_run.stdout()}")
+
+    Peers.refusals = [pause_for(3600)]
+    nothing = Update {
+      app: "penny",
+      card: "b",
+      problem: "the bank asked for a pause",
+      as_of: none,
+      after: "0",
+      cursor: "0",
+      changes: [],
+    }
+
+    expect newcomer.ask_briefly(first_run) == :stale(nothing)
+
+    saved = Answer.stale(Update {
+      ..nothing,
+      card: "a",
+      as_of: third.as_of,
+      after: absent[0].cursor,
+      cursor: third.cursor,
+      changes: [:removed(Removal { id: 1 }), :added(Row { id: 2, entry: dinner })],
+      links: [Link { pending: 1, final: 2 }],
+    })
+
+    expect absent[0].ask_briefly(first_run) == saved
+    expect lost.ask_briefly(first_run) is :unknown_cursor(_)
+    first_run.close_input()
+    expect first_run.wait_for_exit(1s) == 1
+
+    second_run = start_command("state --fresh-for 0s --wait-out 10s")
+    expect absent[1].ask_briefly(second_run) == saved and Peers.requests.size == 4
+    finish(second_run)
+  })
+}
+
+test "a fresh card is current during a long pause, and no card is worse off after it" {
+  with_bank(() => {
+    var apps = ["a", "b", "c", "d"].map(card => App { card })
+    for app in apps { Peers.cards[app.card] = [] }
+    process = start_command("state --wait-out 10s")
+    began = Clock.now()
+    expect apps[0].ask(process) is :current(_)
+
+    wait(began + 10s - Clock.now())
+    Peers.refusals = [FakeResponse { ..pause_for(60), status: 503 }]
+    expect is_paused(apps[1].ask_briefly(process))
+
+    wait(began + 20s - Clock.now())
+    expect apps[0].ask_briefly(process) is :current(_) and is_paused(apps[2].ask_briefly(process))
+
+    wait(began + 65s - Clock.now())
+    expect apps[3].ask(process) is :current(_) and 70s <= Peers.requests[2] - began < 71s
+
+    wait(began + 80s - Clock.now())
+    expect Peers.requests.size == 3
+    expect apps[2].ask_briefly(process) is :current(_) and Peers.requests.size == 4
+    expect apps[1].ask_briefly(process) is :current(_) and Peers.requests.size == 5
+    finish(process)
+  })
+}
+
+test "a pause of just --wait-out is waited out, and so is any without the option" {
+  (options, seconds) = each(("--wait-out 10s", 10), ("--wait-out 0s", 0), ("", 3600))
+  with_bank(() => {
+    Peers.refusals = [pause_for(seconds)]
+    process = start_command("state {options}")
+    process.type_text(requests_for_new_cards(["a"]))
+    process.close_input()
+    expect process.wait_for_exit(2h) == 0 and answered(process.stdout()) == ["penny a"]
+    expect 1s * seconds <= Peers.requests[1] - Peers.requests[0] < 1s * seconds + 2s
+  })
+}
+
+test "the refused card is paused on any try, however little too long the pause is" {
+  (earlier_tries, sync_time) = (each(0..=3), each(1ms, 2s))
+  with_bank(() => {
+    var app = App {}
+    Peers.cards["visa"] = []
+    Peers.refusals = [pause_for(11)] + List.filled(earlier_tries, FakeResponse { status: 500 })
+    process = start_command("state --wait-out 10s")
+    wait(1s)
+    set_disk_fault(:slow(sync_time))
+    expect is_paused(app.ask(process)) and Peers.requests.size == earlier_tries + 1
+    wait(1s)
+    expect app.ask(process) is :current(_)
+    finish(process)
+  })
+}
+
+test "a long pause ends the waits for the allowance and for another try" {
+  with_bank(() => {
+    // One card is refused while one is about to try again, and two have no turn.
+    Peers.refusals = [
+      FakeResponse { ..pause_for(600), delay_ms: 2100 },
+      FakeResponse { status: 500, delay_ms: 2000 },
+    ]
+    process = start_command("state --wait-out 10s --requests 2 --per 1h")
+    process.type_text(requests_for_empty_cards("card", 4))
+    process.close_input()
+    wait(2s)
+    expect process.stdout() == "" and process.wait_for_exit(450ms) == 1
+    expect answers_in(process.stdout()).count(is_paused) == 4 and Peers.requests.size == 2
+  })
+}
+
+test "a reply that's on its way is awaited, and its download goes on only if the pause allows" {
+  (reply, pause, outcome, requests) = each(
+    (Ending.page.response(), 600, "current", 2),
+    (FakeResponse { status: 404 }, 600, "the bank answered page 1 with status 404", 2),
+    (FakeResponse { status: 500 }, 600, "the bank asked for a pause", 2),
+    (FakeResponse { status: 0 }, 600, "the bank asked for a pause", 2),
+    (pause_for(1), 600, "the bank asked for a pause", 2),
+    (first_of_two_pages(), 600, "the bank asked for a pause", 2),
+    (FakeResponse { status: 500 }, 25, "current", 3),
+  )
+  with_bank(() => {
+    Peers.cards["visa"] = []
+    Peers.refusals = [pause_for(pause), FakeResponse { ..reply, delay_ms: 20_000 }]
+    process = start_command("state --wait-out 10s")
+    process.type_text(App {}.request())
+    wait(1s)
+    var other = App { card: "amex" }
+    expect is_paused(other.ask_briefly(process))
+    process.close_input()
+    expect process.wait_for_exit(26s) == 1 and Peers.requests.size == requests
+    expect answers_in(process.stdout()) is [_, :current(update) | :stale(update)]
+      and (update.problem else "current") == outcome
+  })
+}
+
+fn first_of_two_pages() -> FakeResponse {
+  FakeResponse { body: json.encode(Page { total: 2, entries: [posted(0, 700, "Bakery")] }) }
+}
+
+test "a card whose download has just failed keeps its own problem during a long pause" {
+  with_bank(() => {
+    var closed = App { card: "closed" }, other = App {}
+    Peers.refusals = [pause_for(600)] + List.filled(4, FakeResponse { status: 500 })
+    process = start_command("state --wait-out 0s")
+    failed = closed.ask(process)
+    expect is_paused(other.ask_briefly(process))
+    expect closed.ask_briefly(process) == failed and not is_paused(failed)
+    wait(5m)
+    expect is_paused(closed.ask_briefly(process))
+    finish(process)
+  })
+}
+
 // ## Faults
 
 test "a purchase that posts in the middle of a download never makes another look removed" {

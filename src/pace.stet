@@ -1,12 +1,13 @@
 // Keeps all downloads together within the number of requests that the bank allows. The times of
 // recent requests are saved, and so is any pause that the bank asked for, so that a restart doesn't
 // begin with a new allowance.
+import backoff { Backoff }
 import io
 import json { Json }
 import rate_limit { WindowLimit }
 import semaphore
 import tasks
-import ./allowance { Turn, Turns }
+import ./allowance { Turn, Turns, long_pause_began }
 import ./store { StoreError }
 
 // Has one permit, so that requests get their turns in the order that they came.
@@ -113,7 +114,7 @@ pub fn Pace.resume(self) {
 }
 
 // Waits until one more request is allowed, and saves that it's under way. Call `end_turn` once the
-// request is over.
+// request is over. A long pause ends the wait, with LongPause.
 pub fn Pace.take_turn(self) -> Turn {
   claim if succeeds { Pace.count_request returned _ and io.update returned _ }
   claim before Pace.count_request(_) { Turns.take_turn returned :go(_) }
@@ -121,17 +122,22 @@ pub fn Pace.take_turn(self) -> Turn {
     after Pace.count_request(_) returned _ { wait_to_leave returned _ }
   }
 
-  turn = semaphore.with_permit(NextInLine, wait_for_turn)
+  since = Clock.monotonic()
+  turn = semaphore.with_permit(NextInLine, () => wait_for_turn(since))
   @count_request()
-  wait_to_leave()
+  wait_to_leave(since) catch LongPause(paused) {
+    @end_turn(turn)
+    fail paused
+  }
+
   turn
 }
 
-fn wait_for_turn() -> Turn {
+fn wait_for_turn(since: MonotonicTime) -> Turn {
   loop {
     match take Turns.take_turn(Clock.monotonic()) {
       :go(turn) => return turn
-      :ask_again_at(later) => sleep_until(later)
+      :ask_again_at(later) => sleep_until(later, since)
     }
   }
 }
@@ -139,13 +145,28 @@ fn wait_for_turn() -> Turn {
 fn Pace.count_request(self) { @save((edit recent, _) => recent.under_way += 1) }
 
 // The bank may have asked for a pause while the turn was being saved.
-fn wait_to_leave() {
-  while Clock.monotonic() < Turns.pause_end() { sleep_until(Turns.pause_end()) }
+fn wait_to_leave(since: MonotonicTime) {
+  while Clock.monotonic() < Turns.pause_end() { sleep_until(Turns.pause_end(), since) }
 }
 
-fn sleep_until(end: MonotonicTime) {
-  _ = tasks.sleep(end - Clock.monotonic())
+fn sleep_until(end: MonotonicTime, since: MonotonicTime) {
+  watch_for_long_pause(since, end - Clock.monotonic())
   if tasks.cancel_reason() is some(reason) { fail reason }
+  give_up_if_paused(since)
+}
+
+fn watch_for_long_pause(since: MonotonicTime, at_most: Duration) {
+  _ = long_pause_began.wait_until(at_most, () => Turns.cuts_short(since))
+}
+
+// Waits before another try, or returns false if there's to be none. A long pause ends the wait,
+// with LongPause.
+pub fn back_off(edit retries: Backoff) -> Bool {
+  if retries.retries_left == 0 { return false }
+  since = Clock.monotonic()
+  may_retry = tasks.cancel_when(() => retries.wait(), () => watch_for_long_pause(since, forever))
+  give_up_if_paused(since)
+  may_retry
 }
 
 // Saves that a request is over, so that it counts for one more period.

@@ -8,7 +8,7 @@ with Turns = Allowance(limit)
 test "a pause holds back a request, whether or not its turn is already saved" {
   began = Clock.monotonic()
   hold_back(5m)
-  if each(true, false) { wait_to_leave() } else { _ = wait_for_turn() }
+  if each(true, false) { wait_to_leave(began) } else { _ = wait_for_turn(began) }
   expect Clock.monotonic() - began >= 5m
 }
 
