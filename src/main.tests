@@ -1319,6 +1319,49 @@ test "a card whose download has just failed keeps its own problem during a long 
   })
 }
 
+test "a long pause in the middle of a download answers the whole line, and changes no feed" {
+  with_bank(() => {
+    var app = App { card: "a" }
+    process = start_linking("--wait-out 0s --downloads 1")
+    expect app.sees(process, [posted(-2, 500, "Cafe")]) == "+1"
+
+    listed: List<Entry> = [posted(-1, 700, "Bakery"), posted(-1, 900, "Florist")]
+    first_page = json.encode(Page { total: 2, entries: listed[..1] })
+    Peers.refusals = [pause_for(600), FakeResponse { body: first_page, delay_ms: 2000 }]
+    process.type_text(app.request())
+    wait(1s)
+    process.type_text(requests_for_new_cards(["b", "c"]))
+    wait(2s)
+    answers = answers_in(process.stdout())[1..]
+    expect answers.size == 3
+    for answer in answers {
+      expect is_paused(answer) and answer is :stale(update) and update.changes.is_empty()
+    }
+
+    wait(700s)
+    expect Peers.requests.size == 3
+    expect app.sees(process, listed) == "-1 +2 +3" and Peers.requests.size == 4
+    finish(process)
+  })
+}
+
+test "the whole line is answered, even if the pause stops being long before that's done" {
+  seconds = each(11, 14)
+  with_bank(() => {
+    input = requests_for_empty_cards("card", 20)
+    expect run_command("state", input: input).exit_code == 0
+
+    process = start_command("state --wait-out 10s --fresh-for 0s --downloads 1 --requests 100")
+    Peers.refusals = [FakeResponse { ..pause_for(seconds), delay_ms: 5000 }]
+    process.type_text(input)
+    wait(4s)
+    set_disk_fault(:slow(1s))
+    process.close_input()
+    expect process.wait_for_exit(5m) == 1
+    expect answers_in(process.stdout()).count(is_paused) == 20 and Peers.requests.size == 20 + 1
+  })
+}
+
 // ## Faults
 
 test "a purchase that posts in the middle of a download never makes another look removed" {

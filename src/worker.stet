@@ -32,9 +32,12 @@ pub data Worker {
 // Standard output can't be written, so answers are being lost.
 pub data OutputLost { cause: io.Error }
 
+// A card that needs the bank, and when it began to wait for it.
+data Waiter { card: Card, since: MonotonicTime }
+
 shared port Downloads = semaphore.Semaphore
 shared port Failures = RecentFailures { add, problem }
-shared port Line = queue.Queue<Card> { handle }
+shared port Line = queue.Queue<Waiter> { handle }
 shared port Answers = queue.Queue<Answer> { handle }
 
 // This is written out because a port that's made from a type doesn't get its methods' claims.
@@ -62,11 +65,11 @@ fn send(take answer: Answer) {
   if not queue.put(answers, answer) { fail NoAnswer {} }
 }
 
-fn line(take step: queue.Request<Card>) -> queue.Response<Card> { Line.handle(step) }
+fn line(take step: queue.Request<Waiter>) -> queue.Response<Waiter> { Line.handle(step) }
 
 // Never waits, since the line has no limit. It fails only when the whole worker is stopping.
-fn line_up(card: Card) {
-  if not queue.put(line, card) { fail NoAnswer {} }
+fn line_up(card: Card, since: MonotonicTime) {
+  if not queue.put(line, Waiter { card, since }) { fail NoAnswer {} }
 }
 
 // Returns, once the input has ended and all of it is answered, whether every answer was current.
@@ -78,7 +81,7 @@ pub fn Worker.run(self) -> Bool {
       Downloads = semaphore.Semaphore.new(@max_downloads),
       Turns = Allowance(@bank.pace.limit, @wait_out),
       NextInLine = semaphore.Semaphore.new(1),
-      Line = queue.Queue<Card>.new(Size.largest()),
+      Line = queue.Queue<Waiter>.new(Size.largest()),
       Answers = queue.Queue<Answer>.new(64) {
     @bank.pace.resume()
     (all_current, _, _) = tasks.all(
@@ -87,14 +90,18 @@ pub fn Worker.run(self) -> Bool {
         queue.Queue<Card>.new(64).feed_workers(
           max_tasks: 64,
           start => read_requests(card => start(card)),
-          card => @serve(card, may_download: false) catch NoAnswer(_) {},
+          card => @serve(card, may_download: false, began: Clock.monotonic()) catch NoAnswer(_) {},
         )
         queue.close(line)
       },
       () => {
-        queue.Queue<Card>.new(64).feed_workers(
-          start => while queue.pop(line) is :ok(card) and start(card) {},
-          card => @serve(card, may_download: true) catch NoAnswer(_) {},
+        queue.Queue<Waiter>.new(64).feed_workers(
+          start => while queue.pop(line) is :ok(waiter) and start(waiter) {},
+          waiter => @serve(
+            waiter.card,
+            may_download: true,
+            began: waiter.since,
+          ) catch NoAnswer(_) {},
         )
         queue.close(answers)
       },
@@ -130,7 +137,7 @@ fn print_answers() -> Bool {
 
 // Requests that come during a refresh share it. The card is released only after its answers are
 // queued, so that a later answer can't overtake them.
-fn Worker.serve(self, card: Card, may_download: Bool) {
+fn Worker.serve(self, card: Card, may_download: Bool, began: MonotonicTime) {
   claim before Outcome.answer(outcome, _) {
     last Worker.refresh(_, refreshed, _) returned some(latest)
       and refreshed == card
@@ -153,10 +160,12 @@ fn Worker.serve(self, card: Card, may_download: Bool) {
   // A card that has come from the line isn't sent back to it.
   claim if may_download { line_up never called }
 
+  var since = began
   loop {
-    outcome = @refresh(card, may_download) else return line_up(card)
+    outcome = @refresh(card, may_download, since) else return line_up(card, since)
     for request in Requests.collect(card) { send(outcome.answer(request)) }
     if Requests.release(card) { return }
+    since = Clock.monotonic()  // A pause that's over isn't held against the next requests.
   }
 }
 
@@ -179,14 +188,14 @@ fn Outcome.answer(self, request: Request) -> Answer {
 
 // Returns none if the card needs a download and may not have one. Even a panic gives an outcome, or
 // the card's requests would wait forever.
-fn Worker.refresh(self, card: Card, may_download: Bool) -> Outcome? {
+fn Worker.refresh(self, card: Card, may_download: Bool, since: MonotonicTime) -> Outcome? {
   claim if succeeds and result is some(:current(source) | :stale(source, _)) {
     is_on_disk(source, card)
   }
 
   claim if succeeds and may_download { result is not none }
 
-  tasks.isolated(() => @bring_up_to_date(card, may_download)) catch e {
+  tasks.isolated(() => @bring_up_to_date(card, may_download, since)) catch e {
     match e {
       tasks.CancelReason(_) => fail NoAnswer {}
       StoreError(cause) => Log.line("card {card}: {cause.message}")
@@ -204,7 +213,7 @@ spec fn is_on_disk(source: Feed, card: Card) -> Bool {
       or (any Store.save(_, saved) returned _ { identical(saved, source) }))
 }
 
-fn Worker.bring_up_to_date(self, card: Card, may_download: Bool) -> Outcome? {
+fn Worker.bring_up_to_date(self, card: Card, may_download: Bool, since: MonotonicTime) -> Outcome? {
   claim if succeeds and result is some(:current(source) | :stale(source, _)) {
     is_on_disk(source, card)
   }
@@ -233,9 +242,14 @@ fn Worker.bring_up_to_date(self, card: Card, may_download: Bool) -> Outcome? {
   // The feed is loaded again after the wait, so that a long line of cards holds no memory.
   if @fresh_feed(card) is some(source) { return :current(source) }
   {
-    pace.give_up_if_paused(Clock.monotonic())
+    pace.give_up_if_paused(since)
     if not may_download { return none }
-    semaphore.with_permit(Downloads, () => @download(card))
+
+    // The refused card gives up its permit, which then passes down the whole line.
+    semaphore.with_permit(Downloads, () => {
+      pace.give_up_if_paused(since)
+      @download(card)
+    })
   } catch LongPause(_) {
     :stale(@store.load(card), "the bank asked for a pause")
   }
