@@ -10,6 +10,7 @@ pub const long_pause_began = tasks.Notify.new()
 pub shared port Turns = Allowance {
   take_turn,
   end,
+  forget,
   count_until,
   pause_until,
   pause_end,
@@ -34,6 +35,8 @@ pub type TurnId = Int
 pub unique type Turn { id: TurnId } cleanup end_now(id)
 
 fn end_now(id: TurnId) { Turns.end(id, Clock.monotonic()) }
+
+pub fn Turn.give_back(take self) { Turns.forget(@id) }
 
 pub type Decision = go(Turn) | ask_again_at(MonotonicTime)
 
@@ -72,6 +75,9 @@ pub fn Allowance.end(edit self, id: TurnId, now: MonotonicTime) {
 
   if edit @counting.get(id) is some(until) { until = now + @limit.per }
 }
+
+// Frees the place of a request that never left.
+pub fn Allowance.forget(edit self, id: TurnId) { _ = @counting.swap_remove(id) }
 
 // Counts one more request, even if that's over the limit.
 pub fn Allowance.count_until(edit self, until: MonotonicTime) -> TurnId {

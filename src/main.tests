@@ -1362,6 +1362,31 @@ test "the whole line is answered, even if the pause stops being long before that
   })
 }
 
+test "a turn that a long pause left unused doesn't count, in this run or the next" {
+  restarts = each(false, true)
+  with_bank(() => {
+    command = "state --wait-out 10s --requests 2 --per 1h"
+    var process = start_command(command), app = App { card: "card-1" }
+    wait(1s)
+
+    // One card is refused while the other's turn is being saved.
+    set_disk_fault(:slow(10ms))
+    Peers.refusals = [pause_for(300)]
+    process.type_text(requests_for_empty_cards("card", 2))
+    wait(5m + 1s)
+    expect answers_in(process.stdout()).count(is_paused) == 2 and Peers.requests.size == 1
+    if restarts {
+      finish(process)
+      process = start_command(command)
+    }
+
+    expect app.ask_briefly(process) is :current(_)
+    process.type_text(App { card: "card-0" }.request())
+    process.close_input()
+    expect process.wait_for_exit(2h) is not none and Peers.requests.size == 3 and busiest(1h) == 2
+  })
+}
+
 // ## Faults
 
 test "a purchase that posts in the middle of a download never makes another look removed" {

@@ -70,6 +70,10 @@ fn Recent.add_pause(edit self, asked: Pause) {
   @pause = asked
 }
 
+fn Recent.end_one(edit self) {
+  @under_way = max(@under_way - 1, 0)  // The operator may have deleted the file.
+}
+
 fn Pace.decode(self, saved: [u8]?) -> Recent {
   json.decode_saved<Recent>(saved else return Recent {}) catch e {
     fail StoreError { message: "{@file.display()} is damaged: {e}" }
@@ -126,7 +130,8 @@ pub fn Pace.take_turn(self) -> Turn {
   turn = semaphore.with_permit(NextInLine, () => wait_for_turn(since))
   @count_request()
   wait_to_leave(since) catch LongPause(paused) {
-    @end_turn(turn)
+    turn.give_back()
+    @save((edit recent, _) => recent.end_one())
     fail paused
   }
 
@@ -173,7 +178,7 @@ pub fn back_off(edit retries: Backoff) -> Bool {
 pub fn Pace.end_turn(self, take turn: Turn) {
   _ = take turn
   @save((edit recent, now) => {
-    recent.under_way = max(recent.under_way - 1, 0)  // The operator may have deleted the file.
+    recent.end_one()
     recent.requests.push(now)
   })
 }
