@@ -1475,6 +1475,31 @@ test "whatever fails, apps hold a complete download, and cursors and links outla
   })
 }
 
+test "whatever fails as a long pause begins, no feed changes and no request is answered twice" {
+  set_time_limit(120s)
+  faults = each(FaultGroup.stops, FaultGroup.all_but_stops)
+  with_bank(() => {
+    var app = App {}
+    Peers.cards["visa"] = monday()
+    _ = app.refresh()
+    saved = read_file("state/cards/visa.json")
+
+    wait(48h)
+    Peers.refusals = List.filled(8, pause_for(3600))
+    (input, began) = (app.request() + App { card: "amex" }.request(), Clock.now())
+    run = faults.simulate(() => run_command("state --wait-out 10s", input: input))
+    expect Clock.now() - began < 1h and run.stdout.count("\n") <= 2
+    if run.exit_code == 1 { expect answers_in(run.stdout).size == 2 }
+    app.apply_whole_lines(run.stdout)
+    expect read_file("state/cards/visa.json") == saved
+
+    Peers.refusals = []
+    Peers.cards["visa"] = wednesday()
+    wait(1h)
+    expect app.refresh().size == 3 and app.holds(wednesday())
+  })
+}
+
 test "with an unreliable bank, every request is answered once" {
   set_time_limit(120s)
   with_bank(() => {
@@ -1511,11 +1536,15 @@ type Step =
 type Minutes = Int where 0 <= it <= 3
 type Steps = List<Step> where it.size <= 12
 
-const busy_worker = "state --requests 5 --fresh-for 0s"
+fn start_busy_worker(wait_out: Duration?) -> HostProcess {
+  option = if wait_out is some(longest) { "--wait-out {longest}" } else { "" }
+  start_command("state --requests 5 --fresh-for 0s {option}")
+}
 
 // Two apps on each card, which always ask together, and a worker that's started again and again.
 type Story {
   process: HostProcess,
+  wait_out: Duration?,
   apps: List<App>,
   // Each list that the bank has had for a card. None comes back, so every change can be noticed.
   versions: Map<Text, List<List<Entry>>> = Map(),
@@ -1545,6 +1574,7 @@ fn Story.read_answers(edit self) {
     oldest = @owed.find_where(at => @apps[at].card == update.card) else panic("nobody asked")
     edit app = @apps[@owed.remove(oldest)]
     expect app.name == update.app
+    if is_paused(answer) { expect @wait_out is not none and not Peers.pauses.is_empty() }
     if update.after != app.cursor { continue }
 
     app.apply(update)
@@ -1566,7 +1596,12 @@ fn Story.restart(edit self, cuts_power: Bool) {
   expect @process.wait_for_exit(1s) is not none
   @read_answers()
   if cuts_power { power_loss() }
-  self = Story { process: start_command(busy_worker), apps: @apps, versions: @versions }
+  self = Story {
+    process: start_busy_worker(@wait_out),
+    wait_out: @wait_out,
+    apps: @apps,
+    versions: @versions,
+  }
 }
 
 // Lets the worker finish, which has to answer all that it was asked.
@@ -1596,12 +1631,29 @@ fn Story.take_step(edit self, step: Step) {
 
   wait(2s)
   @read_answers()
+
+  // Nobody is left waiting during a long pause.
+  if @wait_out is some(longest) and Peers.pauses.last() is some(at) {
+    expect @owed.is_empty() or not (at + 1s < Clock.now() < at + 150s - longest)
+  }
 }
 
 test "whatever apps, the bank and the operator do, the rules hold" (steps: Steps) {
   set_time_limit(120s)
+  play(steps, wait_out: none)
+}
+
+test "the rules hold with --wait-out too, and nobody waits during a long pause" (
+  steps: Steps,
+  minutes: Minutes,
+) {
+  set_time_limit(120s)
+  play([Step.refuse(is_pause: true), :idle(minutes: 1)] + steps, wait_out: 1m * minutes)
+}
+
+fn play(steps: [Step], wait_out: Duration?) {
   with_bank(() => {
-    var story = Story { process: start_command(busy_worker), apps: [] }
+    var story = Story { process: start_busy_worker(wait_out), wait_out, apps: [] }
     for card in CardName.all {
       story.list(card.name, [pending(1, 450, "CAFE")] + List.filled(2, posted(0, 900, "Books")))
       for name in ["penny", "ledgerly"] { story.apps.push(App { name, card: card.name }) }
@@ -1615,7 +1667,8 @@ test "whatever apps, the bank and the operator do, the rules hold" (steps: Steps
     // Once the bank is steady, one more request brings each app up to date.
     Peers.refusals = []
     story = Story {
-      process: start_command(busy_worker),
+      process: start_busy_worker(none),
+      wait_out: none,
       apps: story.apps,
       versions: story.versions,
     }

@@ -197,7 +197,8 @@ fn Worker.refresh(self, card: Card, may_download: Bool, since: MonotonicTime) ->
 
   tasks.isolated(() => @bring_up_to_date(card, may_download, since)) catch e {
     match e {
-      tasks.CancelReason(_) => fail NoAnswer {}
+      tasks.CancelReason(_) if tasks.is_canceled() => fail NoAnswer {}  // The worker is stopping.
+      tasks.CancelReason(_) => Log.line("card {card}: its refresh was canceled")
       StoreError(cause) => Log.line("card {card}: {cause.message}")
       tasks.StopReport(report) => Log.line("card {card}: {report}")
     }
