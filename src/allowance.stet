@@ -27,6 +27,7 @@ pub type Allowance {
   long_until: MonotonicTime? = none,  // When the latest long pause stops being long.
 }
   claim every id, _ in @counting { id < @next_id }
+  claim if @wait_out is some(longest) { longest >= 0s } else { @long_until is none }
 
 pub type TurnId = Int
 
@@ -41,6 +42,9 @@ pub fn Turn.give_back(take self) { Turns.forget(@id) }
 pub type Decision = go(Turn) | ask_again_at(MonotonicTime)
 
 pub fn Allowance.new(limit: WindowLimit, wait_out: Duration? = none) -> Allowance {
+  require (wait_out else 0s) >= 0s
+  claim every now: MonotonicTime { result.knows_long_pauses(from: now) }
+
   Allowance { limit, wait_out }
 }
 
@@ -77,7 +81,11 @@ pub fn Allowance.end(edit self, id: TurnId, now: MonotonicTime) {
 }
 
 // Frees the place of a request that never left.
-pub fn Allowance.forget(edit self, id: TurnId) { _ = @counting.swap_remove(id) }
+pub fn Allowance.forget(edit self, id: TurnId) {
+  claim every each, until in old @counting { each == id or @counting.get(each) == until }
+
+  _ = @counting.swap_remove(id)
+}
 
 // Counts one more request, even if that's over the limit.
 pub fn Allowance.count_until(edit self, until: MonotonicTime) -> TurnId {
@@ -87,8 +95,30 @@ pub fn Allowance.count_until(edit self, until: MonotonicTime) -> TurnId {
   id
 }
 
+// Whether a wait that begins at `from` or later is cut short just if more than `wait_out` is then
+// left of the pause.
+spec fn Allowance.knows_long_pauses(self, from: MonotonicTime) -> Bool {
+  every now: MonotonicTime {
+    now < from or @cuts_short(now) == (@wait_out is some(longest) and @paused_until - now > longest)
+  }
+}
+
 // Never shortens an earlier pause.
 pub fn Allowance.pause_until(edit self, end: MonotonicTime, now: MonotonicTime) {
+  claim @paused_until == max(old @paused_until, end)
+  claim if (old self).knows_long_pauses(from: now) { @knows_long_pauses(from: now) }
+
+  // A long pause cuts short every wait that has begun, and a shorter one cuts none short.
+  claim if (old self).knows_long_pauses(from: now) {
+    every since: MonotonicTime {
+      if @wait_out is some(longest) and end - now > longest {
+        since > now or @cuts_short(since)
+      } else {
+        @cuts_short(since) == (old self).cuts_short(since)
+      }
+    }
+  }
+
   if end <= @paused_until { return }
   @paused_until = end
   if @wait_out is some(longest) and end - now > longest {
@@ -102,5 +132,7 @@ pub fn Allowance.pause_end(self) -> MonotonicTime { @paused_until }
 // Whether a pause has been long at any time since a wait for the bank began. It isn't enough to ask
 // if one is long now, since that may be over before a busy worker gets to the wait.
 pub fn Allowance.cuts_short(self, since: MonotonicTime) -> Bool {
+  claim if @wait_out is none { not result }
+
   @long_until is some(until) and since < until
 }

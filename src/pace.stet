@@ -126,6 +126,9 @@ pub fn Pace.take_turn(self) -> Turn {
     after Pace.count_request(_) returned _ { wait_to_leave returned _ }
   }
 
+  // A turn that's given back is never used for a request.
+  claim if succeeds { Turns.forget never called }
+
   since = Clock.monotonic()
   turn = semaphore.with_permit(NextInLine, () => wait_for_turn(since))
   @count_request()

@@ -75,6 +75,7 @@ fn line_up(card: Card, since: MonotonicTime) {
 // Returns, once the input has ended and all of it is answered, whether every answer was current.
 pub fn Worker.run(self) -> Bool {
   claim never uses Failures.add except [Worker.download]
+  claim never uses Turns.forget except [pace.Pace.take_turn]
 
   with Requests = SharedRequests { waiting: Waiting() },
       Failures = RecentFailures(@schedule.fresh_for),
@@ -234,7 +235,26 @@ fn Worker.bring_up_to_date(self, card: Card, may_download: Bool, since: Monotoni
   claim if succeeds and last Failures.problem returned some(_) { result is some(:stale(_, _)) }
 
   // Only a download that fails begins a wait, so the answers during one don't lengthen it.
-  claim before Failures.add(failing, _, _) { failing == card and Bank.download failed _ }
+  claim before Failures.add(failing, _, _) {
+    failing == card and Bank.download failed Incomplete(_)
+  }
+
+  // A card neither joins the line nor begins a download once a long pause has cut its wait short.
+  claim if succeeds and result is none {
+    last Turns.cuts_short(asked) returned false and asked == since
+  }
+
+  claim before Worker.download(_, _) {
+    last Turns.cuts_short(asked) returned false and asked == since
+  }
+
+  // A download that's dropped is answered as paused, and nothing is saved or held against the card.
+  claim if succeeds and Bank.download failed LongPause(_) {
+    result is some(:stale(_, problem))
+      and problem == "the bank asked for a pause"
+      and Store.save never called
+      and Failures.add never called
+  }
 
   if Failures.problem(card, Clock.monotonic()) is some(problem) {
     return :stale(@store.load(card), problem)
