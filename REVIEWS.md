@@ -1,5 +1,47 @@
 # Reviews
 
+## 2027-01-09, second review, of c05096f
+One new bug was found, and a new way into the first review's bug 1. The code hasn't changed, so both of that review's bugs are still open. This ran the built program against a stand-in bank, apart from the changes of the clock, which were simulated. Days count from today.
+
+### Bugs
+**1. A pending purchase takes the final entry of an earlier one that the bank had dropped.** With a daily purchase, this repeats, and every note or receipt ends up on the wrong day's.
+- Input: `--fresh-for 0s`, and four downloads, all at "DELI". The first lists a pending 1000, dated day −3 (id 1). The second lists just a pending 1200, dated day −2 (id 2). The third lists just a posted 1000, dated day −3. The fourth also lists a posted 1200, dated day −2.
+- Right: id 2 doesn't become the posted 1000, which has just the date and amount of id 1. SPEC.md and rule 4 leave doubtful pairs separate. NOTES.md says that a final entry which comes in a later download is an addition with a new id. The links would then be 1→3 and 2→4.
+- Seen: the third answer changes id 2 to the posted 1000. The fourth adds the posted 1200 as id 3, with the link 1→3. So the two purchases are swapped for good, and both answers are `current`. The entries and their sum are right.
+- Ten daily lunches of 980 to 1220, each missing from one download before it posted with its own date and amount, were all matched wrongly. Nine became the previous day's lunch, and the first was linked to the last.
+- README.md's limits don't have this case, as nothing is listed both ways. But the ticket on links said that ids stay as they were, so the owner may need to agree to a change.
+
+**2. One download with a slow clock makes real purchases disappear.** This is the first review's bug 1, on a card that's in regular use.
+- Input: default options, and a bank that keeps 90 days. The card was downloaded 10 days ago, and has a posted 8000 dated day −96 and a posted 450 dated day −91. An app asks while the clock is a year slow, and again once it's right.
+- Right: both entries stay, since they've only aged out of the bank's list.
+- Seen: the second request asks the bank from day −379, and its answer is `current` and removes both. README.md warns only of a clock that was fast.
+
+### For the owner to decide
+Each follows a rule that's written down, or needs a bank that misbehaves, but could hurt a user.
+- **A purchase that was first seen both ways can get a wrong link.** A first download listed a 450 at "CAFE" as both pending and posted, dated day −5. The pending one went, and was later linked to another coffee there, a posted 520 dated day 0. Should its own final entry be a rival, though it can't be linked?
+- **Some different merchants match once filler and digits are dropped.** A pending purchase at "APPLE STORE #R123" became one at "APPLE VALLEY DINER". So did "FOREVER 21" and "FOREVER YOGA", "CARD FACTORY" and "FACTORY OUTLET", and "WEST 4TH DELI" and "WEST 57TH DELI". README.md warns only of a name that begins another.
+- **One odd entry stops a card's feed.** A status of "declined", a null merchant or a name in Latin-1 makes the card `stale`, and later purchases don't come. Downloads begin before the last complete one, so waiting doesn't help until the bank drops that entry.
+- **A bank that repeats a page isn't noticed.** One that ignored `page` gave a `current` answer with two of four purchases doubled, and the others missing. And a 200 with `{"total":0,"entries":[],"error":"backend down"}` removed the card's entry.
+- **A pause that's given as a date goes by the worker's clock.** A bank whose clock was 60 s behind asked for 30 s, and got the next request after 1 s. README.md doesn't list this way for a request to come too soon.
+- **A restart is costly with a long `--per`.** With `--requests 3 --per 20s` used up, a restart 18 s later waited 20 s more. With a daily allowance, that would be another day.
+
+### Tried, and found right
+- Disk faults: 552 runs with an I/O error, a full disk or a kill injected at a file call, in a download of two pages. After a restart, each gave the same changes, link and cursor, and left no stray file.
+- The clock: jumps of up to 400 days either way between downloads, with a bank that keeps everything, and of two days during a pause.
+- TLS: a good certificate, an untrusted one, one for another host, and pages with no length that broke off.
+- Connections that were reset when they were used again, a page that came a byte a second, one of 17 MiB, and odd bodies other than those above.
+- `--downloads 1000` with 1,024 open files, and 53,000 entries listed both ways (3 s). 20,000 cards took 125 s with `--per 24h`, and 53 s with `1s`.
+- Accents and other scripts in names, three signals, a full or closed output, CRLF, the worker piped into another, and README.md's example.
+
+Not tried: real power cuts, and network disks.
+
+### What's called proved
+The tests caught each of these slips, made in a copy. The first three left every claim proved. The last leaves them true, though the prover gave up on one.
+- A pause clears the count of requests.
+- Every request is read as if it had no cursor.
+- An answer has its links in reverse order.
+- A page's second reading comes from memory, and not from the bank.
+
 ## 2027-01-09, of 1fefa66
 Two bugs were found, and neither is in `--wait-out`. All of this ran the built program against a stand-in bank, over real HTTP. Days count from today.
 
