@@ -30,6 +30,8 @@ shared type FakeBank {
   requests: List<Moment> = [],    // When each one arrived.
   asked_from: Text = "",          // The first day of the latest request.
   pauses: List<Moment> = [],      // When it answered 429.
+  first_kept: time.Date? = none,  // It leaves out earlier days, or else refuses them.
+  refuses_old_days: Bool = false,
 }
 
 const page_size = 2
@@ -58,7 +60,10 @@ fn FakeBank.receive(edit self, request: PeerRequest) -> FakeResponse {
   number = request.query["page"].to_int() else panic("a page is a number")
   if number == @broken_page { return FakeResponse { status: 500 } }
 
-  listed = all.filter(entry => request.query["from"] <= "{entry.date}" <= request.query["to"])
+  first = if @first_kept is some(kept) { max(@asked_from, "{kept}") } else { @asked_from }
+  if @refuses_old_days and first != @asked_from { return FakeResponse { status: 400 } }
+
+  listed = all.filter(entry => first <= "{entry.date}" <= request.query["to"])
   entries = listed[min((number - 1) * page_size, listed.size)..].first_items(page_size)
   FakeResponse {
     body: json.encode(Page { total: listed.size, entries }),
@@ -259,9 +264,13 @@ test "a download that fails partway removes nothing, and the next one catches up
 
 // ## Links
 
+fn set_date(on: Int) {
+  move_clock(day(on).start_of_day() - time.date(Clock.now()).start_of_day())
+}
+
 // Starts a worker on day 0, which downloads for every request.
 fn start_linking(options: Str = "") -> HostProcess {
-  move_clock(day(0).start_of_day() - time.date(Clock.now()).start_of_day())
+  set_date(0)
   start_command("state --fresh-for 0s {options}")
 }
 
@@ -559,6 +568,58 @@ test "whatever the bank revises, a week later the app has just what it lists" (r
 
 fn since(first: time.Date, entries: [Entry]) -> List<Text> {
   entries.filter(entry => entry.date >= first).map(entry => json.encode(entry)).sorted()
+}
+
+// ## Days that the bank no longer keeps
+
+test "purchases that have aged out of the bank's list stay, and don't lengthen downloads" {
+  refuses = each(false, true)
+  with_bank(() => {
+    var app = App {}
+    process = start_command("state")
+    set_date(-80)
+    (hotel, garage) = (posted(-92, 8000, "Hotel"), pending(-91, 3000, "Garage"))
+    cafe = posted(-85, 450, "Cafe")
+    expect app.sees(process, [hotel, garage, cafe]) == "+1 +2 +3"
+
+    set_date(0)
+    Peers.first_kept = day(-90)
+    Peers.refuses_old_days = refuses
+    listed: List<Entry> = [cafe, posted(-1, 700, "Bakery")]
+    expect app.sees(process, listed) == "+4" and was_asked_from(-90)
+    wait(10m)
+    expect app.sees(process, listed) == "" and was_asked_from(-14)
+    finish(process)
+  })
+}
+
+test "a purchase that's been pending for nearly the whole history takes no download past it" {
+  with_bank(() => {
+    Peers.first_kept = day(-90)
+    Peers.refuses_old_days = true
+    var app = App {}
+    process = start_linking()
+    for told in ["+1", ""] {
+      expect app.sees(process, [pending(-85, 3000, "Garage")]) == told and was_asked_from(-90)
+    }
+
+    finish(process)
+  })
+}
+
+test "one download with a clock that's a year slow loses nothing in the next" {
+  with_bank(() => {
+    var app = App {}
+    process = start_command("state")
+    set_date(-10)
+    expect app.sees(process, [posted(-96, 8000, "Hotel"), posted(-91, 450, "Cafe")]) == "+1 +2"
+    for today in [-365, 0] {
+      set_date(today)
+      expect app.sees(process, []) == ""
+    }
+
+    finish(process)
+  })
 }
 
 // ## Failing cards
@@ -1704,6 +1765,19 @@ test "--wait-out takes a length of time" {
     ("--wait-out=-1s", "length"),
     ("--wait-out", "value"),
     ("--wait-out 0s", "BANK_URL"),
+  )
+  scenarios.run(main, autostart: false, () => {
+    run = run_command("feeds {option}")
+    expect run.exit_code == 2 and run.stdout == "" and run.stderr.contains(complaint)
+  })
+}
+
+test "--history-days is from 1 to 36,500, and may be less than --overlap-days" {
+  (option, complaint) = each(
+    ("--history-days 0", "--history-days"),
+    ("--history-days 36501", "--history-days"),
+    ("--history-days 36500", "BANK_URL"),
+    ("--history-days 1 --overlap-days 30", "BANK_URL"),
   )
   scenarios.run(main, autostart: false, () => {
     run = run_command("feeds {option}")
