@@ -25,6 +25,9 @@ pub fn Schedule.is_full_due(self, feed: Feed, now: Moment) -> Bool {
 }
 
 pub fn Schedule.days_to_download(self, feed: Feed, now: Moment) -> Days {
+  // The bank may have forgotten earlier days, whose entries would then look removed.
+  claim @is_in_history(result.first, now)
+
   // No pending purchase is left behind, where it would be counted beside its final entry forever.
   claim every _, entry in feed.statement { entry.status is :posted or result.first <= entry.date }
 
@@ -52,6 +55,10 @@ pub fn Schedule.days_to_download(self, feed: Feed, now: Moment) -> Days {
 
   // It may already be tomorrow where the bank is.
   Days { first, last: today.plus_days(1) else panic("the clock is at the end of the calendar") }
+}
+
+pub spec fn Schedule.is_in_history(self, date: time.Date, now: Moment) -> Bool {
+  time.days_between(date, time.date(now)) <= @history_days
 }
 
 pub spec fn Schedule.reaches_history(self, days: Days, now: Moment) -> Bool {

@@ -320,6 +320,15 @@ fn Worker.download(self, card: Card) -> Outcome {
       and if is_full { @schedule.reaches_history(recorded.days, at) }
   }
 
+  // An entry from before the history stays just as it was, whatever the bank lists.
+  claim before Store.save(_, saved) {
+    last Store.load returned loaded
+      and saved.history.as_of is some(at)
+      and every id, entry in loaded.statement {
+        @schedule.is_in_history(entry.date, at) or saved.statement.get(id) == entry
+      }
+  }
+
   claim before Feed.record(seen, recorded, _, _, _) {
     last Store.load returned loaded
       and identical(loaded, seen)
