@@ -14,6 +14,7 @@ None.
 8. No id is ever in two links, and a link is never changed or lost, even by a crash or a restart with other options.
 9. If I ignore `links`, I get the same statuses, ids and changes as if there were none.
 10. With `--wait-out`, I'm never left waiting for the end of a pause that has more than that left. Without it, my answers wait out every pause.
+11. An entry is never removed just because it's older than `--history-days`.
 
 ## Keeping an id
 - A pending purchase passes its id on only if it's no longer listed, and only to an entry that's new in the same download.
@@ -40,7 +41,7 @@ None.
 - A cursor's checksum covers the changes, and not the links. So a folder that's put back from a copy, and then makes the same changes with other holds, accepts the same cursors though its links differ.
 
 ## Downloads
-- An ordinary one begins `--overlap-days` before the last download or the oldest pending purchase, whichever is earlier. A full one goes back `--history-days`, or further where an ordinary one would. All end tomorrow, by UTC.
+- An ordinary one begins `--overlap-days` before the last download or the oldest pending purchase, whichever is earlier. A full one goes back `--history-days`, and none goes further. A pending purchase from before that lengthens none. All end tomorrow, by UTC.
 - A card's first download is full. So is a later one if the last complete full one began at least `--full-every` ago, is dated in the future or isn't known. That outlasts a restart. An ordinary one doesn't count as full, however far back it goes.
 - A request is answered without the bank if the last download began less than `--fresh-for` ago. One that comes during a download shares it.
 - Once a download has failed, the card's requests are answered at once and without the bank, until `--fresh-for` has passed since the failure. They're `stale`, with the same problem. Neither they nor a change of the clock alter the wait, and a restart forgets it. An `unavailable` answer begins no wait.

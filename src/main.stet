@@ -21,7 +21,7 @@ data Options {
   folder: cli.File,             // where the feeds are kept
   fresh_for: Duration = 5m,     // how long a download, or its failure, goes on answering requests
   full_every: Duration = 168h,  // how long until a card's next download is a full one
-  history_days: DayCount = 90,  // how far back a full download goes, such as a card's first
+  history_days: DayCount = 90,  // how far back a full download goes, and none goes further
   overlap_days: DayCount = 14,  // how many days each later download looks at again
   downloads: Count = 4,         // how many cards to download at once
   requests: Count = 30,         // how many requests the bank allows in each period

@@ -180,18 +180,22 @@ test "a feed follows a card from one day to another" {
   })
 }
 
-test "a hold that posts long after the overlap and the history have passed it is still replaced" {
+test "a hold that posts long after the overlap is replaced, unless the history has passed it" {
+  (history, is_replaced) = each((120, true), (119, false))
   with_bank(() => {
     var app = App {}
-    Peers.cards["visa"] = [pending(1, 30_000, "HOTEL")]
-    for _ in 0..2 {
-      _ = app.refresh()
-      wait(24h * 60)
+    process = start_command("state --history-days {history}")
+    hold = pending(1, 30_000, "HOTEL")
+    for (today, told) in [(1, "+1"), (61, "")] {
+      set_date(today)
+      expect app.sees(process, [hold]) == told
     }
 
+    set_date(121)
     final = posted(3, 31_000, "Hotel")
-    Peers.cards["visa"] = [final]
-    expect app.refresh() == [:changed(Row { id: 1, entry: final })]
+    expect app.sees(process, [final]) == if is_replaced { "~1" } else { "+2" }
+    expect app.holds(if is_replaced { [final] } else { [hold, final] })
+    finish(process)
   })
 }
 

@@ -8,7 +8,7 @@ pub type DayCount = Int where 1 <= it <= 36_500
 pub data Schedule {
   fresh_for: Duration,     // how long a download, or its failure, goes on answering requests
   full_every: Duration,    // how long after a full download the next is due
-  history_days: DayCount,  // how far back a full download goes
+  history_days: DayCount,  // how far back a full download goes, and none goes further
   overlap_days: DayCount,  // how far every download reaches into days that were already seen
 }
 
@@ -24,15 +24,25 @@ pub fn Schedule.is_full_due(self, feed: Feed, now: Moment) -> Bool {
   last_full > now or now - last_full >= @full_every
 }
 
+// The first day of the history.
+pub fn Schedule.earliest_day(self, now: Moment) -> time.Date {
+  claim time.days_between(result, time.date(now)) == @history_days
+
+  days_before(time.date(now), @history_days)
+}
+
 pub fn Schedule.days_to_download(self, feed: Feed, now: Moment) -> Days {
   // The bank may have forgotten earlier days, whose entries would then look removed.
   claim @is_in_history(result.first, now)
 
-  // No pending purchase is left behind, where it would be counted beside its final entry forever.
-  claim every _, entry in feed.statement { entry.status is :posted or result.first <= entry.date }
+  // No pending purchase in the history is left behind, to be counted beside its final entry.
+  claim @reaches_every_pending(result, feed, now)
 
-  // No day is skipped between the last download and this one.
-  claim if feed.history.as_of is some(as_of) and as_of <= now { result.first <= time.date(as_of) }
+  // No day of the history is skipped between the last download and this one.
+  claim if feed.history.as_of is some(as_of) and as_of <= now {
+    result.first <= time.date(as_of) or @reaches_history(result, now)
+  }
+
   claim result.last >= time.date(now)
 
   // No day of the history goes unread for longer than `full_every`.
@@ -40,25 +50,32 @@ pub fn Schedule.days_to_download(self, feed: Feed, now: Moment) -> Days {
     or (feed.history.full_as_of is some(last_full) and 0s <= now - last_full < @full_every)
   claim if @is_full_due(feed, now) { @reaches_history(result, now) }
 
-  today = time.date(now)
+  earliest = @earliest_day(now)
   var first = match feed.history.as_of {
-    none => days_before(today, @history_days)
-    some(as_of) if as_of > now => days_before(today, max(@history_days, @overlap_days))
-    some(as_of) => days_before(time.date(as_of), @overlap_days)
+    some(as_of) if as_of <= now and not @is_full_due(feed, now) =>
+      days_before(time.date(as_of), @overlap_days)
+    else => earliest
   }
 
   for _, entry in feed.statement {
-    if entry.status is :pending { first = min(first, days_before(entry.date, @overlap_days)) }
+    if entry.status is :pending and entry.date >= earliest {
+      first = min(first, days_before(entry.date, @overlap_days))
+    }
   }
 
-  if @is_full_due(feed, now) { first = min(first, days_before(today, @history_days)) }
-
   // It may already be tomorrow where the bank is.
-  Days { first, last: today.plus_days(1) else panic("the clock is at the end of the calendar") }
+  last = time.date(now).plus_days(1) else panic("the clock is at the end of the calendar")
+  Days { first: max(first, earliest), last }
+}
+
+pub spec fn Schedule.reaches_every_pending(self, days: Days, feed: Feed, now: Moment) -> Bool {
+  every _, entry in feed.statement {
+    if entry.status is :pending and @is_in_history(entry.date, now) { days.first <= entry.date }
+  }
 }
 
 pub spec fn Schedule.is_in_history(self, date: time.Date, now: Moment) -> Bool {
-  time.days_between(date, time.date(now)) <= @history_days
+  date >= @earliest_day(now)
 }
 
 pub spec fn Schedule.reaches_history(self, days: Days, now: Moment) -> Bool {

@@ -19,16 +19,23 @@ test "the first download covers the history, up to tomorrow" {
   expect usual().days_to_download(Feed("visa"), noon(100)) == days(10, 101)
 }
 
-test "a later download overlaps the last one, however long ago that was" {
+test "a later download overlaps the last one, as far as the history goes" {
   feed = seen_on(100, [posted(20, 450, "Cafe")])
   expect usual().days_to_download(feed, noon(100)) == days(86, 101)
   expect usual().days_to_download(feed, noon(106)) == days(86, 107)
-  expect usual().days_to_download(feed, noon(400)) == days(86, 401)
+  expect usual().days_to_download(feed, noon(400)) == days(310, 401)
+  expect Schedule { ..usual(), history_days: 3 }.days_to_download(feed, noon(100)) == days(97, 101)
 }
 
 test "a download reaches back past the oldest pending purchase" {
   feed = seen_on(100, [pending(95, 450, "Cafe"), pending(60, 30_000, "Hotel")])
   expect usual().days_to_download(feed, noon(100)) == days(46, 101)
+}
+
+test "a pending purchase lengthens downloads only while it's in the history, and not past that" {
+  (on, first) = each((9, 86), (10, 10), (24, 10), (25, 11))
+  feed = seen_on(100, [pending(on, 30_000, "Hotel")])
+  expect usual().days_to_download(feed, noon(100)) == days(first, 101)
 }
 
 test "a download is fresh for just the time that's given" {
@@ -56,9 +63,9 @@ test "a full download is due if the last is dated in the future, though a later 
   expect usual().days_to_download(feed, noon(101)) == days(11, 102)
 }
 
-test "a full download goes as far back as an ordinary one would" {
+test "a full download goes back just the history, whatever came before" {
   feed = seen_on(100, [pending(5, 30_000, "Hotel")])
-  expect usual().days_to_download(feed, noon(107)) == days(-9, 108)
+  expect usual().days_to_download(feed, noon(107)) == days(17, 108)
   expect Schedule { ..usual(), history_days: 3 }.days_to_download(seen_on(100, []), noon(107))
-    == days(86, 108)
+    == days(104, 108)
 }

@@ -289,10 +289,6 @@ fn Worker.fresh_feed(self, card: Card) -> Feed? {
   if @schedule.is_fresh(source, Clock.now()) { source } else { none }
 }
 
-spec fn reaches_every_pending(days: Days, source: Feed) -> Bool {
-  every _, entry in source.statement { entry.status is :posted or days.first <= entry.date }
-}
-
 spec fn reproduces(source: Feed, whole: Download) -> Bool {
   every entry: Entry {
     if whole.days.first <= entry.date <= whole.days.last {
@@ -302,11 +298,14 @@ spec fn reproduces(source: Feed, whole: Download) -> Bool {
 }
 
 fn Worker.download(self, card: Card) -> Outcome {
-  // The bank is asked about this card, from early enough for each purchase that its feed has as
-  // pending. Those are also the days that are recorded, and in that feed.
+  // The bank is asked about this card, from early enough for each pending purchase in its
+  // history. Those are also the days that are recorded, and in that feed.
   claim before Store.load(_, loaded) { loaded == card }
   claim before Bank.download(_, asked, days) {
-    asked == card and last Store.load returned seen and reaches_every_pending(days, seen)
+    asked == card
+      and last Store.load returned seen
+      and last Schedule.days_to_download(_, _, now) returned _
+      and @schedule.reaches_every_pending(days, seen, now)
   }
 
   // They're the schedule's days for that feed, at the time that's recorded as the download's.
@@ -329,10 +328,10 @@ fn Worker.download(self, card: Card) -> Outcome {
       }
   }
 
-  claim before Feed.record(seen, recorded, _, _, _) {
+  claim before Feed.record(seen, recorded, at, _, _) {
     last Store.load returned loaded
       and identical(loaded, seen)
-      and reaches_every_pending(recorded.days, seen)
+      and @schedule.reaches_every_pending(recorded.days, seen, at)
   }
 
   // Nothing is recorded or saved unless the download was complete.
@@ -382,6 +381,7 @@ fn Worker.download(self, card: Card) -> Outcome {
     return :stale(source, e.problem)
   }
 
+  prove @schedule.is_in_history(complete.days.first, began)
   source.record(complete, began, is_full: @schedule.is_full_due(source, began), holds: @holds)
   @store.save(source)
   :current(source)
