@@ -626,6 +626,23 @@ test "one download with a clock that's a year slow loses nothing in the next" {
   })
 }
 
+test "a download that waits past midnight doesn't ask for the day that has just aged out" {
+  refuses = each(false, true)
+  with_bank(() => {
+    var app = App {}
+    process = start_linking("--full-every 0s")
+    listed = [posted(-90, 8000, "Hotel")] + monday()
+    expect app.sees(process, listed) == "+1 +2 +3 +4 +5 +6"
+
+    move_clock(day(1).start_of_day() - 1m - Clock.now())
+    Peers.refusals = [pause_for(300)]
+    Peers.first_kept = day(-89)
+    Peers.refuses_old_days = refuses
+    expect app.sees(process, listed) == "" and was_asked_from(-89)
+    finish(process)
+  })
+}
+
 // ## Failing cards
 
 test "a closed card is tried once in each --fresh-for, and other cards go on" {
