@@ -32,6 +32,7 @@ shared type FakeBank {
   pauses: List<Moment> = [],      // When it answered 429.
   first_kept: time.Date? = none,  // It leaves out earlier days, or else refuses them.
   refuses_old_days: Bool = false,
+  longest_reach: Int = 0,  // The most days that any request went back from when it left.
 }
 
 const page_size = 2
@@ -49,6 +50,8 @@ fn FakeBank.receive(edit self, request: PeerRequest) -> FakeResponse {
   if @upcoming is some((after, listed)) and @requests.size == after { @cards["visa"] = listed }
   @requests.push(request.at)
   @asked_from = request.query["from"]
+  from = time.Date.parse(@asked_from) else panic("a day is a date")
+  @longest_reach = max(@longest_reach, time.days_between(from, time.date(request.at - 100ms)))
   expect request.header("authorization") == "Bearer placeholder-token"
   if @refusals.pop() is some(refusal) {
     if refusal.status == 429 { @pauses.push(request.at) }
@@ -639,6 +642,46 @@ test "a download that waits past midnight doesn't ask for the day that has just 
     Peers.first_kept = day(-89)
     Peers.refuses_old_days = refuses
     expect app.sees(process, listed) == "" and was_asked_from(-89)
+    finish(process)
+  })
+}
+
+type Setback = error | pause | broken_connection
+type Setbacks = List<Setback> where it.size <= 2
+type Seconds = Int where 0 <= it <= 200
+
+// After some days, an app asks shortly before midnight.
+data Visit { days: Age, seconds_left: Seconds, setbacks: Setbacks }
+type Visits = List<Visit> where it.size <= 3
+
+fn Setback.response(self) -> FakeResponse {
+  match self {
+    :error => FakeResponse { status: 500, delay_ms: 20_000 }
+    :pause => pause_for(90)
+    :broken_connection => FakeResponse { status: 0 }
+  }
+}
+
+test "whatever the options and the waits, no request goes back past the history" (
+  history: Age,
+  overlap: Age,
+  visits: Visits,
+) {
+  set_time_limit(120s)
+  with_bank(() => {
+    var app = App {}, today = 1
+    Peers.cards["visa"] = [pending(1, 100, "FUEL"), pending(-30, 100, "FUEL")] + monday()
+    options = "--history-days {history + 1} --overlap-days {overlap + 1} --requests 3"
+    process = start_command("state {options}")
+    for visit in visits {
+      today += visit.days + 2
+      move_clock(day(today).start_of_day() - 1s * visit.seconds_left - Clock.now())
+      Peers.refusals = visit.setbacks.map(setback => setback.response())
+      expect app.ask(process) is :current(update)
+        and not update.changes.any(change => change is :removed(_))
+    }
+
+    expect Peers.longest_reach <= history + 1
     finish(process)
   })
 }
