@@ -42,6 +42,7 @@ None.
 
 ## Downloads
 - An ordinary one begins `--overlap-days` before the last download or the oldest pending purchase, whichever is earlier. A full one goes back `--history-days`, and none goes further. A pending purchase from before that lengthens none. All end tomorrow, by UTC.
+- If a download waits past midnight, and its first day is then too old to ask for, it begins again with new days and a new `as_of`. The third time, it fails.
 - A card's first download is full. So is a later one if the last complete full one began at least `--full-every` ago, is dated in the future or isn't known. That outlasts a restart. An ordinary one doesn't count as full, however far back it goes.
 - A request is answered without the bank if the last download began less than `--fresh-for` ago. One that comes during a download shares it.
 - Once a download has failed, the card's requests are answered at once and without the bank, until `--fresh-for` has passed since the failure. They're `stale`, with the same problem. Neither they nor a change of the clock alter the wait, and a restart forgets it. An `unavailable` answer begins no wait.

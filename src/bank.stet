@@ -1,21 +1,25 @@
 // The bank's old system, which lists a card's activity a page at a time.
 import backoff
+import time
 import web
 import ./feed { Card }
 import ./pace { Pace, back_off, give_up_if_paused, time_limit }
 import ./pages { Days, Download, Flaw, Page }
 
-pub type Bank { api: web.Client, pub readonly pace: Pace }
+pub type Bank { api: web.Client, pub readonly pace: Pace, history_days: Int }
 
 // Why there's no complete download, in words that an app may be shown.
 pub data Incomplete { problem: Text }
 
+// Midnight has passed, and the download's first day is no longer in the history.
+pub data AgedOut {}
+
 const tries_per_page = 4
-const tries_per_download = 3
+pub const tries_per_download = 3
 
 // The client mustn't retry by itself, since each try needs a turn.
-pub fn Bank.new(take api: web.Client, take pace: Pace) -> Bank {
-  Bank { api: web.Client { ..api, timeout: time_limit, retry: none }, pace }
+pub fn Bank.new(take api: web.Client, take pace: Pace, history_days: Int) -> Bank {
+  Bank { api: web.Client { ..api, timeout: time_limit, retry: none }, pace, history_days }
 }
 
 // Starts again from the first page if the list changes while it's being read.
@@ -98,7 +102,23 @@ fn Bank.request(self, card: Card, days: Days, number: Int) -> web.Response? {
     }
   }
 
+  // The days are checked once the wait for a turn is over, however long that took.
+  claim before Bank.is_in_history(_, _) { Pace.take_turn returned _ }
+  claim before web.Client.send(_, _, _) {
+    last Bank.is_in_history(_, checked) returned true
+      and checked == days
+      and Pace.take_turn.calls.size == 1
+  }
+
+  // A turn is either used or given back.
+  claim web.Client.send never called or Pace.give_back never called
+
   turn = @pace.take_turn()
+  if not @is_in_history(days) {
+    @pace.give_back(turn)
+    fail AgedOut {}
+  }
+
   sent = @api.send(
     address(card, days, number),
     // Without `:once`, the client would send it again by itself if the connection closed. Without
@@ -112,6 +132,13 @@ fn Bank.request(self, card: Card, days: Days, number: Int) -> web.Response? {
   // A long pause is no failure of the card's, even if this was the page's last try.
   if is_refused { give_up_if_paused(ended) }
   if take sent is :response(response) and not is_broken_page(response) { response } else { none }
+}
+
+fn Bank.is_in_history(self, days: Days) -> Bool {
+  claim last Clock.now returned now
+    and result == (time.days_between(days.first, time.date(now)) <= @history_days)
+
+  time.days_between(days.first, time.date(Clock.now())) <= @history_days
 }
 
 // A page with no length ends when the connection closes, so only its JSON shows if it's whole.

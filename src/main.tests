@@ -646,6 +646,19 @@ test "a download that waits past midnight doesn't ask for the day that has just 
   })
 }
 
+test "a download that can't be finished in a day fails, and wastes no turn on a day that's gone" {
+  with_bank(() => {
+    process = start_command("state --requests 1 --per 24h")
+    process.type_text(requests_for_new_cards(["a"]))
+    process.close_input()
+    expect process.wait_for_exit(73h) == 1
+    expect answers_in(process.stdout()) is [:stale(update)]
+      and update.problem == "the download couldn't be finished within a day"
+    expect Peers.requests.size == 3 and Peers.requests[2] - Peers.requests[0] < 49h
+    expect Peers.longest_reach == 90
+  })
+}
+
 type Setback = error | pause | broken_connection
 type Setbacks = List<Setback> where it.size <= 2
 type Seconds = Int where 0 <= it <= 200

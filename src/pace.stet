@@ -133,12 +133,17 @@ pub fn Pace.take_turn(self) -> Turn {
   turn = semaphore.with_permit(NextInLine, () => wait_for_turn(since))
   @count_request()
   wait_to_leave(since) catch LongPause(paused) {
-    turn.give_back()
-    @save((edit recent, _) => recent.end_one())
+    @give_back(turn)
     fail paused
   }
 
   turn
+}
+
+// Frees the turn of a request that never left.
+pub fn Pace.give_back(self, take turn: Turn) {
+  turn.give_back()
+  @save((edit recent, _) => recent.end_one())
 }
 
 fn wait_for_turn(since: MonotonicTime) -> Turn {

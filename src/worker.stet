@@ -8,7 +8,7 @@ import queue
 import semaphore
 import tasks
 import ./allowance { Allowance, Turns }
-import ./bank { Bank, Incomplete }
+import ./bank { AgedOut, Bank, Incomplete, tries_per_download }
 import ./entry { Entry }
 import ./failures { RecentFailures }
 import ./feed { Card, Feed }
@@ -75,7 +75,8 @@ fn line_up(card: Card, since: MonotonicTime) {
 // Returns, once the input has ended and all of it is answered, whether every answer was current.
 pub fn Worker.run(self) -> Bool {
   claim never uses Failures.add except [Worker.download]
-  claim never uses Turns.forget except [pace.Pace.take_turn]
+  claim never uses Turns.forget except [pace.Pace.give_back]
+  claim never uses pace.Pace.give_back except [Bank.request]
 
   with Requests = SharedRequests { waiting: Waiting() },
       Failures = RecentFailures(@schedule.fresh_for),
@@ -235,9 +236,7 @@ fn Worker.bring_up_to_date(self, card: Card, may_download: Bool, since: Monotoni
   claim if succeeds and last Failures.problem returned some(_) { result is some(:stale(_, _)) }
 
   // Only a download that fails begins a wait, so the answers during one don't lengthen it.
-  claim before Failures.add(failing, _, _) {
-    failing == card and Bank.download failed Incomplete(_)
-  }
+  claim before Failures.add(failing, _, _) { failing == card and Worker.fetch failed Incomplete(_) }
 
   // A card neither joins the line nor begins a download once a long pause has cut its wait short.
   claim if succeeds and result is none {
@@ -364,7 +363,7 @@ fn Worker.download(self, card: Card) -> Outcome {
   }
 
   claim if succeeds {
-    after Bank.download(_, _, _) failed _ { Failures.add(card) called }
+    after Worker.fetch(_, _, _) failed _ { Failures.add(card) called }
   }
 
   // No app hears of a change that hasn't been saved.
@@ -373,8 +372,7 @@ fn Worker.download(self, card: Card) -> Outcome {
   }
 
   var source = @store.load(card)
-  began = Clock.now()
-  complete = @bank.download(card, @schedule.days_to_download(source, began)) catch Incomplete(e) {
+  (complete, began) = @fetch(card, source) catch Incomplete(e) {
     if tasks.cancel_reason() is some(reason) { fail reason }
     Failures.add(card, e.problem, Clock.monotonic())
     Log.line("card {card}: {e.problem}")
@@ -385,4 +383,15 @@ fn Worker.download(self, card: Card) -> Outcome {
   source.record(complete, began, is_full: @schedule.is_full_due(source, began), holds: @holds)
   @store.save(source)
   :current(source)
+}
+
+// Returns a complete download, and when it began. One that outlasts its first day begins again.
+fn Worker.fetch(self, card: Card, source: Feed) -> (Download, Moment) {
+  for _ in 0..tries_per_download {
+    began = Clock.now()
+    days = @schedule.days_to_download(source, began)
+    return (@bank.download(card, days) catch AgedOut(_) { continue }, began)
+  }
+
+  fail Incomplete { problem: "the download couldn't be finished within a day" }
 }
