@@ -1,4 +1,5 @@
 import random
+import time
 import ./samples { pending, posted }
 
 // Numbers the seen entries from 1. In the result, 0 stands for a new entry.

@@ -34,7 +34,11 @@ def try_shape(names, amounts, vanishes):
     post(f"{names}-{amounts}-{vanishes}", *lists)
 
 
-if __name__ == "__main__":
+def try_shapes(vanishes):
     bank.start(int(os.environ["PORT"]), activity, page_size=5_000)
-    for shape in itertools.product(NAMES, AMOUNTS, [False, True]):
-        try_shape(*shape)
+    for names, amounts in itertools.product(NAMES, AMOUNTS):
+        try_shape(names, amounts, vanishes)
+
+
+if __name__ == "__main__":
+    try_shapes(vanishes=False)

@@ -1,0 +1,8 @@
+#!/usr/bin/env python3
+"""Tries the cards of shapes.py with purchases that vanish before they post, and so need links."""
+import sys
+
+sys.dont_write_bytecode = True
+from shapes import try_shapes
+
+try_shapes(vanishes=True)
