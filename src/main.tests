@@ -340,6 +340,29 @@ test "a purchase that was listed both ways is linked, if its final entry is late
   })
 }
 
+test "a purchase doesn't take a final entry that a dropped one fits better, even a linked one" {
+  with_bank(() => {
+    process = start_linking()
+    var swapped = App { card: "a" }, tied = App { card: "b" }, linked = App { card: "c" }
+    lunch = posted(-3, 1000, "DELI")
+    expect swapped.sees(process, [pending(-3, 1000, "DELI")]) == "+1"
+    expect swapped.sees(process, [pending(-2, 1200, "DELI")]) == "-1 +2"
+    expect swapped.sees(process, [lunch]) == "-2 +3 1→3"
+    expect swapped.sees(process, [lunch, posted(-2, 1200, "DELI")]) == "+4 2→4"
+
+    expect tied.sees(process, [pending(-3, 450, "DELI")]) == "+1"
+    expect tied.sees(process, [pending(-2, 450, "DELI")]) == "-1 +2"
+    expect tied.sees(process, [posted(-1, 450, "DELI")]) == "~2"
+
+    earlier = posted(-5, 1000, "DELI")
+    expect linked.sees(process, [pending(-5, 1000, "DELI")]) == "+1"
+    expect linked.sees(process, []) == "-1"
+    expect linked.sees(process, [earlier, pending(-3, 1100, "DELI")]) == "+2 +3 1→2"
+    expect linked.sees(process, [earlier, posted(-2, 1000, "DELI")]) == "-3 +4 3→4"
+    finish(process)
+  })
+}
+
 fn pending_fares(days: [Int]) -> List<Entry> { days.map(on => pending(on, 290, "MTA")) }
 fn posted_fares(days: [Int]) -> List<Entry> { days.map(on => posted(on, 290, "MTA")) }
 
