@@ -1,3 +1,5 @@
+import random
+import time
 import ./changes { Removal, Row }
 import ./samples { day, download, pending, posted }
 
@@ -122,6 +124,70 @@ test "an app that asks only now and then always ends up with the latest download
     cursor = feed.cursor()
     expect held.values().map(e => json.encode(e)).sorted()
       == listed.map(e => json.encode(e)).sorted()
+  }
+}
+
+// ## Purchases that earlier downloads removed
+
+// The more, the better a purchase fits a final entry. Here a merchant is known by its first word.
+fn score(purchase: Entry, final: Entry) -> Int {
+  days = time.days_between(purchase.date, final.date)
+  difference = (final.amount - purchase.amount).abs()
+  fits = purchase.merchant.words().first() == final.merchant.words().first()
+    and -1 <= days <= 10
+    and difference * 10 <= purchase.amount.abs() * 3
+  if not fits { return 0 }
+  1 + (if days == 0 { 2 } else { 0 }) + (if difference == 0 { 1 } else { 0 })
+}
+
+// Records a download, and returns each entry that it changed or removed, with what that became.
+fn Feed.outcomes(edit self, listed: [Entry], holds: [Int]) -> List<(Entry, Entry?)> {
+  before = copy @statement
+  @record(download(1, 31, listed), day(31).start_of_day(), true, holds)
+  before
+    .map((id, entry) => (entry, @statement.get(id).map(now => copy now)))
+    .filter(((entry, now)) => now != entry)
+}
+
+fn random_lunch(edit rng: random.Rng) -> Entry {
+  on = [5, 5, 6, 6, 4, 7, 15, 16][rng.below(8)]
+  amount = [1000, 1000, 1100, 1300, 1301, -1000][rng.below(6)]
+  name = ["Deli", "Deli", "Deli Oakland", "Books"][rng.below(4)]
+  if rng.below(3) > 0 { pending(on, amount, name) } else { posted(on, amount, name) }
+}
+
+// A feed with the same entries and no past shows which ids would pass otherwise.
+test "an id passes unless a purchase that was removed earlier fits its final entry better" (
+  seed: u64,
+) {
+  set_time_limit(120s)
+  var rng = random.new(seed)
+  for _ in 0..20 {
+    var feed = Feed("visa"), listed = List<Entry>(), removed = List<Entry>()
+    for _ in 0..10 {
+      var forgetful = Feed("visa")
+      forgetful.see(listed)
+      listed.retain(entry => rng.below(if entry.status is :pending { 2 } else { 20 }) > 0)
+      for _ in 0..rng.below(3) {
+        listed.grow_by([1, 1, 1, 2][rng.below(4)], random_lunch(edit rng))
+      }
+
+      var expected = forgetful.outcomes(listed, [])
+      for edit outcome in expected {
+        if outcome is (purchase, some(final))
+            and final.status is :posted
+            and removed.any(rival => score(rival, final) > score(purchase, final)) {
+          outcome.1 = none
+        }
+      }
+
+      seen = feed.outcomes(listed, if rng.below(2) == 0 { [] } else { [1000] })
+      expect seen.size == expected.size
+        and seen.all(one => seen.count(o => o == one) == expected.count(o => o == one))
+      for (entry, now) in seen {
+        if entry.status is :pending and now is none { removed.push(entry) }
+      }
+    }
   }
 }
 
