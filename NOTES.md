@@ -15,6 +15,7 @@ None.
 9. If I ignore `links`, I get the same statuses, ids and changes as if there were none.
 10. With `--wait-out`, I'm never left waiting for the end of a pause that has more than that left. Without it, my answers wait out every pause.
 11. An entry is never removed just because it's older than `--history-days`.
+12. No id passes to a final entry that a purchase which was removed earlier fits better, whatever the links or `--hold`.
 
 ## Keeping an id
 - A pending purchase passes its id on only if it's no longer listed, and only to an entry that's new in the same download.
@@ -27,6 +28,8 @@ None.
 - Each side has to be the other's only candidate. Equal amounts are settled first, and then the rest.
 - Identical purchases keep their ids one for one if as many arrive as leave, and otherwise not at all.
 - A final entry that the bank corrects is a removal and an addition. So a new entry takes over no id if a final one at that merchant went in the same download.
+- Once the pairs are made, one is blocked if its entry is final, and a pending purchase that an earlier download removed fits that entry better, linked or not. It fits if, as it was last listed, its name, date and amount meet these rules. Having the entry's date is better, and where that's even, having its amount is. A tie blocks nothing.
+- A blocked pair is a removal and an addition, which may then be linked. It changes no other pair.
 - If one of several identical entries goes, it's the one with the highest id. Ids are for one card, and aren't used again.
 
 ## Links

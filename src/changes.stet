@@ -163,6 +163,32 @@ pub fn replay(changes: [Change]) -> Statement {
   statement
 }
 
+// Returns the purchases that were removed while they were pending, as they were last listed.
+pub fn dropped_purchases(log: [Change]) -> List<Entry> {
+  claim every entry: Entry { result.has(entry) == was_dropped(log, entry) }
+
+  var statement = Statement(), dropped = List<Entry>()
+  for at, change in log {
+    invariant every id: Id { statement.get(id) == after_applying(log[..at], id, none) }
+    invariant every entry: Entry { dropped.has(entry) == was_dropped(log[..at], entry) }
+
+    match change {
+      :added(row) | :changed(row) => statement[row.id] = row.entry
+      :removed(removal) => if statement.swap_remove(removal.id) is some(held) {
+        if held.status is :pending { dropped.push(held) }
+      }
+    }
+  }
+
+  dropped
+}
+
+spec fn was_dropped(log: [Change], entry: Entry) -> Bool {
+  entry.status is :pending and any at, change in log {
+    change is :removed(removal) and after_applying(log[..at], removal.id, none) == entry
+  }
+}
+
 // Returns the changes that turn `before` into `after`. Removals come first, so that an app never
 // counts a purchase twice partway through.
 pub fn between(before: Statement, after: Statement) -> List<Change> {

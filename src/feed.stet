@@ -116,7 +116,8 @@ pub fn Feed.record(edit self, download: Download, began: Moment, is_full: Bool, 
 
   cursor = @cursor()
   var next_id = @history.next_id
-  after = reconcile.updated(@statement, download, edit next_id)
+  after =
+    reconcile.updated(@statement, download, changes.dropped_purchases(@history.log), edit next_id)
   news = changes.between(@statement, after)
   prove every id: Id {
     after_applying(@history.log + news, id, none) == after.get(id)

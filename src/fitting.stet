@@ -52,7 +52,8 @@ pub fn Search.clear_pairs(
     if found is [only] { pairs.push((earlier, only)) }
   }
 
-  rivals = @purchases_for_entries(Set.of(pairs.map(pair => pair.1)), round, may_pair)
+  chosen = Set.of(pairs.map(pair => pair.1))
+  rivals = @purchases_for_entries(later => chosen.has(later), round, may_pair)
   pairs.filter(pair => rivals[pair.1].size == 1)
 }
 
@@ -63,6 +64,35 @@ pub fn Search.remove(edit self, pairs: [(Size, Size)]) {
     block.left.retain(at => not purchases.has(at))
     block.right.retain(at => not entries.has(at))
   }
+}
+
+// Whether a purchase has an entry's date, and whether it has its amount. The greater is the better.
+pub type Fit = (Bool, Bool)
+
+pub fn fit(purchase: Entry, entry: Entry) -> Fit {
+  (purchase.date == entry.date, purchase.amount == entry.amount)
+}
+
+// Returns, for each entry, the best fit of any purchase that could keep its id as that entry.
+pub fn Search.best_fits(self) -> List<Fit?> {
+  var best = List.filled<Fit?>(@entries.size, none)
+  for dates in Dates.all {
+    for amounts in [Amounts.equal, :close] {
+      // The rounds go from the best fit to the worst, so the first that finds any decides.
+      found = @purchases_for_entries(
+        later => best[later] is none,
+        Round { dates, amounts },
+        (_, _) => true,
+      )
+      for later, purchases in found {
+        if purchases.first() is some(earlier) {
+          best[later] = fit(@purchases[earlier], @entries[later])
+        }
+      }
+    }
+  }
+
+  best
 }
 
 // Returns up to two candidates for each purchase, which are enough to leave it in doubt.
@@ -83,10 +113,10 @@ fn Search.entries_for_purchases(
   found
 }
 
-// The same for each of the `wanted` entries.
+// The same for each entry that's wanted.
 fn Search.purchases_for_entries(
   self,
-  wanted: Set<Size>,
+  is_wanted: fn(Size) -> Bool,
   round: Round,
   may_pair: fn(Size, Size) -> Bool,
 ) -> List<List<Size>> {
@@ -94,7 +124,7 @@ fn Search.purchases_for_entries(
   for block in @blocks {
     included = block.left.filter(earlier => round.includes(@purchases[earlier]))
     for later in block.right {
-      if not wanted.has(later) { continue }
+      if not is_wanted(later) { continue }
       runs = round.runs(included, earlier => round.place(@purchases[earlier], @entries[later]))
       fill_to_two(edit found[later], runs, earlier => may_pair(earlier, later))
     }

@@ -2,11 +2,12 @@
 // unchanged, and then pending purchases that have come back in another form.
 import ./changes { Id, Statement }
 import ./entry { Entry }
-import ./fitting { Amounts, Round, Search }
+import ./fitting { Amounts, Fit, Round, Search, fit }
 import ./merchant
 
 // Returns, for each listed entry, the id of the seen one that it continues, or none if it's new.
-pub fn propose(seen: Statement, listed: [Entry]) -> List<Id?> {
+// `dropped` has the pending purchases that earlier downloads removed.
+pub fn propose(seen: Statement, listed: [Entry], dropped: [Entry]) -> List<Id?> {
   claim result.size == listed.size
 
   // Identical entries are matched one for one, oldest first.
@@ -26,11 +27,21 @@ pub fn propose(seen: Statement, listed: [Entry]) -> List<Id?> {
   gone.retain(group => group.entry.status is :pending)
   arrived = unexplained.map((entry, places) => Group { entry, members: places.map(at => Int(at)) })
 
-  for (earlier, later) in clear_pairs(gone, arrived, withdrawn) {
+  // A pair is blocked only once all are made, so that it can't make or break another.
+  pairs = clear_pairs(gone, arrived, withdrawn)
+  rival_fits = Search(dropped, pairs.map(pair => arrived[pair.1].entry)).best_fits()
+  for at, (earlier, later) in pairs {
+    if is_outdone(gone[earlier].entry, arrived[later].entry, rival_fits[at]) { continue }
     for member, id in gone[earlier].members { ids[arrived[later].members[member]] = id }
   }
 
   ids
+}
+
+// Whether an entry is more likely the final one of a purchase that was dropped. `rival` is the best
+// fit that any of those has.
+fn is_outdone(purchase: Entry, later: Entry, rival: Fit?) -> Bool {
+  later.status is :posted and rival is some(best) and best > fit(purchase, later)
 }
 
 // Entries that are identical. Its members are their ids, or their positions in the download.

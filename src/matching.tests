@@ -3,10 +3,10 @@ import time
 import ./samples { pending, posted }
 
 // Numbers the seen entries from 1. In the result, 0 stands for a new entry.
-fn links(seen: [Entry], listed: [Entry]) -> List<Int> {
+fn links(seen: [Entry], listed: [Entry], dropped: [Entry] = []) -> List<Int> {
   var statement = Statement()
   for at, entry in seen { statement[at + 1] = entry }
-  propose(statement, listed).map(id => id else 0)
+  propose(statement, listed, dropped).map(id => id else 0)
 }
 
 test "a pending purchase is recognized with a tip, a later date and a longer name" {
@@ -88,6 +88,28 @@ test "identical purchases are linked one for one, together or in turn" {
   expect links([before, before], [after, before]) == [2, 1]
   expect links([before, before], [after]) == [0]
   expect links([before], [after, after]) == [0, 0]
+}
+
+test "a dropped purchase blocks a pair if it has the date, or else the amount, and the other hasn't" {
+  // These go from the worst fit to the best.
+  purchases =
+    [(4, 1100), (4, 1000), (5, 1100), (5, 1000)].map(((on, amount)) => pending(on, amount, "DELI"))
+  (own, rival) = (each(0..4), each(0..4))
+  expect links([purchases[own]], [posted(5, 1000, "Deli")], [purchases[rival]])
+    == [if rival > own { 0 } else { 1 }]
+}
+
+test "a dropped purchase blocks nothing if it doesn't fit, or the entry is still pending" {
+  rival = each(pending(5, 1000, "Books"), pending(5, 769, "Deli"), pending(7, 1000, "Deli"))
+  expect links([pending(4, 1100, "Deli")], [posted(5, 1000, "Deli")], [rival]) == [1]
+  expect links([pending(5, 1100, "Deli")], [pending(5, 1000, "Deli")], [pending(5, 1000, "Deli")])
+    == [1]
+}
+
+test "a blocked pair is no rival for another" {
+  seen = [pending(4, 1000, "Deli"), pending(4, 1100, "Deli")]
+  listed = [posted(5, 1000, "Deli"), posted(6, 1200, "Deli")]
+  expect links(seen, listed, [pending(5, 1000, "Deli")]) == [0, 2]
 }
 
 type Small = Int where 0 <= it <= 2

@@ -13,8 +13,14 @@ pub spec fn copies(statement: Statement, entry: Entry) -> Int {
 // Whether `listed` may take over the id of `seen`. A final entry never turns into another.
 fn may_continue(seen: Entry, listed: Entry) -> Bool { seen == listed or seen.status is :pending }
 
-// Returns the statement after the download. New entries get ids from `next_id` on.
-pub fn updated(before: Statement, download: Download, edit next_id: Id) -> Statement {
+// Returns the statement after the download. New entries get ids from `next_id` on. `dropped` has
+// the pending purchases that earlier downloads removed.
+pub fn updated(
+  before: Statement,
+  download: Download,
+  dropped: [Entry],
+  edit next_id: Id,
+) -> Statement {
   proved require every id, _ in before { id < next_id }
 
   // On the download's days, there's exactly what it lists, as many times as it lists it.
@@ -43,7 +49,7 @@ pub fn updated(before: Statement, download: Download, edit next_id: Id) -> State
   seen.retain((_, entry) => download.days.has(entry.date))
   after.retain((_, entry) => not download.days.has(entry.date))
 
-  proposed = matching.propose(seen, download.entries)
+  proposed = matching.propose(seen, download.entries, dropped)
   for at, listed in download.entries {
     invariant every entry: Entry {
       if download.days.has(entry.date) {

@@ -5,7 +5,7 @@ fn after(before: [Entry], listed: [Entry]) -> Statement {
   var statement = Statement()
   for at, entry in before { statement[at + 1] = entry }
   var next_id = before.size + 1
-  updated(statement, download(10, 31, listed), edit next_id)
+  updated(statement, download(10, 31, listed), [], edit next_id)
 }
 
 test "entries keep their ids when the bank lists them in another order" {
