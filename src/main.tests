@@ -24,6 +24,8 @@ shared type FakeBank {
   broken_page: Int? = none,
   slow_cards: Set<Text> = Set(),
   refusals: List<FakeResponse> = [],
+  always_refused: Map<Text, FakeResponse> = Map(),  // By card.
+  refused_at: Map<Text, List<Moment>> = Map(),      // When each of those was asked for.
   // After this many requests in all, the visa card's list changes to this.
   upcoming: (Int, List<Entry>)? = none,
   hold_ups: List<Duration> = [],  // How long the next requests take to arrive, last first.
@@ -59,6 +61,11 @@ fn FakeBank.receive(edit self, request: PeerRequest) -> FakeResponse {
   }
 
   ["GET", "cards", card, "activity"] = request.route else panic("the bank has one route")
+  if @always_refused.get(card) is some(refusal) {
+    @refused_at.get_or_insert(card, []).push(request.at)
+    return refusal
+  }
+
   all = @cards.get(card) else return FakeResponse { status: 404 }
   number = request.query["page"].to_int() else panic("a page is a number")
   if number == @broken_page { return FakeResponse { status: 500 } }
@@ -1545,6 +1552,30 @@ test "a turn that a long pause left unused doesn't count, in this run or the nex
     process.type_text(App { card: "card-0" }.request())
     process.close_input()
     expect process.wait_for_exit(2h) is not none and Peers.requests.size == 3 and busiest(1h) == 2
+  })
+}
+
+test "a card that's refused with a long pause leaves the bank to others for --fresh-for after it" {
+  with_bank(() => {
+    var refused = App { card: "x" }, healthy = App {}
+    Peers.cards["visa"] = []
+    Peers.always_refused["x"] = FakeResponse { ..pause_for(60), status: 503 }
+    process = start_command("state --wait-out 10s")
+    began = Clock.now()
+    expect is_paused(refused.ask_briefly(process))
+
+    wait(began + 20s - Clock.now())
+    expect is_paused(healthy.ask_briefly(process))
+
+    wait(began + 70s - Clock.now())
+    expect is_paused(refused.ask_briefly(process)) and healthy.ask_briefly(process) is :current(_)
+
+    wait(began + 350s - Clock.now())
+    expect is_paused(refused.ask_briefly(process)) and Peers.refused_at["x"].size == 1
+
+    wait(began + 370s - Clock.now())
+    expect is_paused(refused.ask_briefly(process)) and Peers.refused_at["x"].size == 2
+    finish(process)
   })
 }
 
