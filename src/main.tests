@@ -1579,6 +1579,46 @@ test "a card that's refused with a long pause leaves the bank to others for --fr
   })
 }
 
+type Asks = List<(Minutes, Bool)> where it.size <= 6
+
+// An app asks after each few minutes, and perhaps after a restart, and then about a healthy card.
+test "however often it's asked for, a card that's always refused is tried just when its wait is over" (
+  asks: Asks,
+  fresh_minutes: Minutes,
+  kind: Allowed,
+) {
+  set_time_limit(120s)
+  (refusal, pause) = pauses()[kind - 1]
+  with_bank(() => {
+    Peers.always_refused["x"] = refusal
+    Peers.refused_at["x"] = []
+    command = "state --wait-out 0s --fresh-for {1m * fresh_minutes}"
+    var process = start_command(command), refused = App { card: "x" }
+    var (pause_end, wait_end) = (Clock.now(), Clock.now())
+    for at, (minutes, restarts) in [(0, false)] + asks {
+      wait(1m * minutes + 3s, jumps: 1)
+      if restarts {
+        finish(process)
+        process = start_command(command)
+        wait_end = pause_end
+      }
+
+      (tries, now) = (Peers.refused_at["x"].size, Clock.now())
+      expect is_paused(refused.ask_briefly(process))
+      expect Peers.refused_at["x"].size == tries + if now >= wait_end { 1 } else { 0 }
+      if now >= wait_end {
+        (pause_end, wait_end) = (now + pause, now + pause + 1m * fresh_minutes)
+      }
+
+      var healthy = App { card: "card-{at}" }
+      Peers.cards[healthy.card] = []
+      expect (healthy.ask_briefly(process) is :current(_)) == (now >= pause_end)
+    }
+
+    finish(process)
+  })
+}
+
 // ## Faults
 
 test "a purchase that posts in the middle of a download never makes another look removed" {
