@@ -1,7 +1,7 @@
 # Notes
 
 ## Open questions
-None.
+- Should a card wait if its own pause was short, and another card's long one then dropped its download? Today it doesn't, since it was dropped for another's refusal. So a card that always gets short pauses can have one more download in a `--fresh-for` for each that's dropped.
 
 ## Rules that must always hold
 1. If I apply the changes that I'm sent, I have exactly what the bank listed in the latest complete download, however long I've been away. Days outside it stay as they were last seen.
@@ -10,7 +10,7 @@ None.
 4. A pending purchase keeps its id when it clearly comes back as a final one. If there's doubt, the two are left separate, and a final entry never turns into another.
 5. However often apps ask, and however long requests take to reach it, the bank gets no more requests than it allows. README.md lists the exceptions that the owner accepts.
 6. Every request gets one answer, and what I've been told survives a crash.
-7. Asking about a failing card more often doesn't get it more downloads than one in each `--fresh-for`, within a run.
+7. Asking about a card that's failing or always refused doesn't get it more downloads than one in each `--fresh-for`, within a run. A download that's dropped for another card's refusal doesn't count.
 8. No id is ever in two links, and a link is never changed or lost, even by a crash or a restart with other options.
 9. If I ignore `links`, I get the same statuses, ids and changes as if there were none.
 10. With `--wait-out`, I'm never left waiting for the end of a pause that has more than that left. Without it, my answers wait out every pause.
@@ -48,7 +48,7 @@ None.
 - If a download waits past midnight, and its first day is then too old to ask for, it begins again with new days and a new `as_of`. The third time, it fails.
 - A card's first download is full. So is a later one if the last complete full one began at least `--full-every` ago, is dated in the future or isn't known. That outlasts a restart. An ordinary one doesn't count as full, however far back it goes.
 - A request is answered without the bank if the last download began less than `--fresh-for` ago. One that comes during a download shares it.
-- Once a download has failed, the card's requests are answered at once and without the bank, until `--fresh-for` has passed since the failure. They're `stale`, with the same problem. Neither they nor a change of the clock alter the wait, and a restart forgets it. An `unavailable` answer begins no wait.
+- Once a download has failed, the card's requests are answered at once and without the bank, until `--fresh-for` has passed since the failure. They're `stale`, with the same problem. Neither they nor a change of the clock alter the wait, and a restart forgets it. An `unavailable` answer begins no wait by itself.
 - If the last download is dated in the future, the clock was wrong, so the history is downloaded again.
 - A list of n pages takes 2n − 1 requests. If it changes meanwhile, it's read again, up to three times in all.
 - A page is tried up to four times after a 429, a 5xx, a broken connection or 30 seconds with no reply. Any other status but 200, even 404, fails the download, and so does a page of over 16 MiB.
@@ -62,9 +62,10 @@ None.
 - A pause is long while more than `--wait-out` is left of it, even if it's from before a restart. Without the option, none is.
 - During one, a request that would wait for the bank is answered at once from its card's saved feed. It's `stale`, with the problem "the bank asked for a pause". A fresh card is still `current`, and one whose download has just failed keeps its own problem.
 - The requests that were waiting when it began get that answer too, whether for a download, the allowance or another try, and their downloads are dropped. That holds even if the pause is no longer long by the time that they're all answered. A request that joins them meanwhile shares their answer.
-- The card that the bank refused gets that answer even on a page's last try.
 - A reply that's on its way is awaited. It may complete its download, or fail it for good as at any other time. If the download needs another request, it's dropped if the pause is still long, and otherwise goes on.
-- A dropped download isn't a failed one, so it begins no wait for its card and rule 7 doesn't count it. Nothing of it is saved, and it isn't taken up again until an app asks. A request that it hadn't sent yet doesn't count against the allowance.
+- The card that the bank refused gets that answer even on a page's last try.
+- If its own pause was long, that card goes on getting that answer at once until `--fresh-for` after the end of that pause, however long another card's is. That holds even if the pause can't be saved. Asking doesn't lengthen the wait, and a restart forgets it.
+- A card that was only turned away or dropped for another's refusal doesn't wait. Nothing of a dropped download is saved, and it isn't taken up again until an app asks. A request that it hadn't sent yet doesn't count against the allowance.
 
 ## Requests and files
 - A card's name is 1 to 128 ASCII letters, digits, hyphens or underscores. A request with an unknown field is invalid, and blank lines are skipped.

@@ -14,6 +14,7 @@ pub shared port Turns = Allowance {
   count_until,
   pause_until,
   pause_end,
+  is_long,
   cuts_short,
 }
 
@@ -128,6 +129,11 @@ pub fn Allowance.pause_until(edit self, end: MonotonicTime, now: MonotonicTime) 
 }
 
 pub fn Allowance.pause_end(self) -> MonotonicTime { @paused_until }
+
+// Whether a pause of this length is long when it begins.
+pub fn Allowance.is_long(self, length: Duration) -> Bool {
+  @wait_out is some(longest) and length > longest
+}
 
 // Whether a pause has been long at any time since a wait for the bank began. It isn't enough to ask
 // if one is long now, since that may be over before a busy worker gets to the wait.

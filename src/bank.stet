@@ -2,6 +2,8 @@
 import backoff
 import time
 import web
+import ./allowance { Turns }
+import ./failures { Failures }
 import ./feed { Card }
 import ./pace { Pace, back_off, give_up_if_paused, time_limit }
 import ./pages { Days, Download, Flaw, Page }
@@ -102,6 +104,11 @@ fn Bank.request(self, card: Card, days: Days, number: Int) -> web.Response? {
     }
   }
 
+  // A card is only held back by a response to its own request.
+  claim before Bank.obey(_, refused, response) {
+    refused == card and last web.Client.send returned :response(came) and identical(came, response)
+  }
+
   // The days are checked once the wait for a turn is over, however long that took.
   claim before Bank.is_in_history(_, _) { Pace.take_turn returned _ }
   claim before web.Client.send(_, _, _) {
@@ -126,7 +133,7 @@ fn Bank.request(self, card: Card, days: Days, number: Int) -> web.Response? {
     web.Request { effect: :once, truncate_body: true, allow_close_delimited: true },
   )
   ended = Clock.monotonic()
-  is_refused = sent is :response(refusal) and @obey(refusal)
+  is_refused = sent is :response(refusal) and @obey(card, refusal)
   @pace.end_turn(turn)
 
   // A long pause is no failure of the card's, even if this was the page's last try.
@@ -152,10 +159,29 @@ fn address(card: Card, days: Days, number: Int) -> Url {
   "/cards/{card}/activity?from={days.first}&to={days.last}&page={number}"
 }
 
-// Returns whether the response asked for a pause.
-fn Bank.obey(self, response: web.Response) -> Bool {
+// Returns whether the response asked for a pause. If it didn't say for how long, it's for a whole
+// period.
+fn Bank.obey(self, card: Card, response: web.Response) -> Bool {
+  // The card is held back just if its own pause is long, even if that then can't be saved.
+  claim before Pace.pause(_, length) {
+    last Turns.is_long(asked) returned is_long
+      and asked == length
+      and if is_long { Failures.add_refusal(card, length) called }
+  }
+
+  claim before Failures.add_refusal(refused, length, _) {
+    refused == card
+      and response.status is 429 | 503
+      and last Turns.is_long(asked) returned true
+      and asked == length
+  }
+
   asked_for = response.retry_after(Clock.now())
   is_pause = response.status == 429 or (response.status == 503 and asked_for is not none)
-  if is_pause { @pace.pause(asked_for) }
-  is_pause
+  if not is_pause { return false }
+
+  length = asked_for else @pace.limit.per
+  if Turns.is_long(length) { Failures.add_refusal(card, length, Clock.monotonic()) }
+  @pace.pause(length)
+  true
 }

@@ -1374,7 +1374,7 @@ test "during a long pause a saved feed is sent with its links, even after a rest
   })
 }
 
-test "a fresh card is current during a long pause, and no card is worse off after it" {
+test "a fresh card is current during a long pause, and only the refused one is worse off after it" {
   with_bank(() => {
     var apps = ["a", "b", "c", "d"].map(card => App { card })
     for app in apps { Peers.cards[app.card] = [] }
@@ -1395,6 +1395,9 @@ test "a fresh card is current during a long pause, and no card is worse off afte
     wait(began + 80s - Clock.now())
     expect Peers.requests.size == 3
     expect apps[2].ask_briefly(process) is :current(_) and Peers.requests.size == 4
+    expect is_paused(apps[1].ask_briefly(process)) and Peers.requests.size == 4
+
+    wait(began + 371s - Clock.now())
     expect apps[1].ask_briefly(process) is :current(_) and Peers.requests.size == 5
     finish(process)
   })
@@ -1422,7 +1425,7 @@ test "the refused card is paused on any try, however little too long the pause i
     wait(1s)
     set_disk_fault(:slow(sync_time))
     expect is_paused(app.ask(process)) and Peers.requests.size == earlier_tries + 1
-    wait(1s)
+    wait(11s + 5m)
     expect app.ask(process) is :current(_)
     finish(process)
   })
@@ -1549,7 +1552,7 @@ test "a turn that a long pause left unused doesn't count, in this run or the nex
     }
 
     expect app.ask_briefly(process) is :current(_)
-    process.type_text(App { card: "card-0" }.request())
+    process.type_text(requests_for_empty_cards("later", 1))
     process.close_input()
     expect process.wait_for_exit(2h) is not none and Peers.requests.size == 3 and busiest(1h) == 2
   })
@@ -1575,6 +1578,56 @@ test "a card that's refused with a long pause leaves the bank to others for --fr
 
     wait(began + 370s - Clock.now())
     expect is_paused(refused.ask_briefly(process)) and Peers.refused_at["x"].size == 2
+    finish(process)
+  })
+}
+
+test "a card waits after its own pause if that was long, and not after another card's" {
+  (reply, waits_until) = each(
+    (pause_for(30), 335s),
+    (pause_for(90), 395s),
+    (pause_for(10), 0s),
+    (FakeResponse { status: 500 }, 0s),
+    (first_of_two_pages(), 0s),
+  )
+  with_bank(() => {
+    var app = App {}, other = App { card: "amex" }
+    Peers.cards["visa"] = []
+    Peers.refusals = [pause_for(60), FakeResponse { ..reply, delay_ms: 5000 }]
+    process = start_command("state --wait-out 10s")
+    began = Clock.now()
+    process.type_text(app.request())
+    wait(1s)
+    expect is_paused(other.ask_briefly(process))
+    wait(5s)
+    expect answers_in(process.stdout()).count(is_paused) == 2
+
+    for after in [100s, 334s, 336s, 394s, 396s] {
+      wait(began + after - Clock.now())
+      expect is_paused(app.ask_briefly(process)) == (after < waits_until)
+    }
+
+    finish(process)
+  })
+}
+
+test "a refused card waits even if its pause can't be saved, and is sent its saved feed meanwhile" {
+  with_bank(() => {
+    var app = App {}, newcomer = App {}
+    Peers.cards["visa"] = monday()
+    _ = app.refresh()
+    wait(1h)
+
+    Peers.refusals = [FakeResponse { ..pause_for(60), delay_ms: 5000 }]
+    process = start_command("state --wait-out 10s")
+    process.type_text(app.request())
+    wait(1s)
+    set_disk_fault(:full)
+    wait(2m)
+    expect answers_in(process.stdout()) is [:unavailable(_)]
+
+    set_disk_fault(:ok)
+    expect is_paused(newcomer.ask_briefly(process)) and newcomer.holds(monday())
     finish(process)
   })
 }

@@ -201,12 +201,11 @@ pub fn give_up_if_paused(since: MonotonicTime) {
   if Turns.cuts_short(since) { fail LongPause {} }
 }
 
-// Holds back every download. If the bank didn't say for how long, it's for a whole period.
-pub fn Pace.pause(self, asked_for: Duration?) {
+// Holds back every download.
+pub fn Pace.pause(self, length: Duration) {
   claim Turns.pause_until called
   claim if succeeds { io.update returned _ }
 
-  length = asked_for else @limit.per
   hold_back(length)
 
   // It's saved even if the worker is stopping, since the next one has to wait too.

@@ -10,7 +10,7 @@ import tasks
 import ./allowance { Allowance, Turns }
 import ./bank { AgedOut, Bank, Incomplete, tries_per_download }
 import ./entry { Entry }
-import ./failures { RecentFailures }
+import ./failures { Failures, RecentFailures }
 import ./feed { Card, Feed }
 import ./messages { Answer, BadLine, Request }
 import ./pace { LongPause, NextInLine }
@@ -36,7 +36,6 @@ pub data OutputLost { cause: io.Error }
 data Waiter { card: Card, since: MonotonicTime }
 
 shared port Downloads = semaphore.Semaphore
-shared port Failures = RecentFailures { add, problem }
 shared port Line = queue.Queue<Waiter> { handle }
 shared port Answers = queue.Queue<Answer> { handle }
 
@@ -75,6 +74,8 @@ fn line_up(card: Card, since: MonotonicTime) {
 // Returns, once the input has ended and all of it is answered, whether every answer was current.
 pub fn Worker.run(self) -> Bool {
   claim never uses Failures.add except [Worker.download]
+  claim never uses Failures.add_refusal except [Bank.obey]
+  claim never uses Bank.obey except [Worker.download]
   claim never uses Turns.forget except [pace.Pace.give_back]
   claim never uses pace.Pace.give_back except [Bank.request]
 
@@ -228,14 +229,15 @@ fn Worker.bring_up_to_date(self, card: Card, may_download: Bool, since: Monotoni
       or (last Worker.download returned :current(saved) and identical(saved, source))
   }
 
-  // A card whose download has just failed is answered without the bank, and without the line.
+  // A card that has just failed or been refused is answered without the bank or the line.
   claim before Worker.download(_, _) {
     last Failures.problem(asked, _) returned none and asked == card
   }
 
   claim if succeeds and last Failures.problem returned some(_) { result is some(:stale(_, _)) }
 
-  // Only a download that fails begins a wait, so the answers during one don't lengthen it.
+  // Only a download begins a wait, so the answers during one don't lengthen it.
+  claim before Failures.add_refusal(refused, _, _) { refused == card }
   claim before Failures.add(failing, _, _) { failing == card and Worker.fetch failed Incomplete(_) }
 
   // A card neither joins the line nor begins a download once a long pause has cut its wait short.
@@ -247,7 +249,7 @@ fn Worker.bring_up_to_date(self, card: Card, may_download: Bool, since: Monotoni
     last Turns.cuts_short(asked) returned false and asked == since
   }
 
-  // A download that's dropped is answered as paused, and nothing is saved or held against the card.
+  // A download that's dropped is answered as paused, and nothing is saved or counts as a failure.
   claim if succeeds and Bank.download failed LongPause(_) {
     result is some(:stale(_, problem))
       and problem == "the bank asked for a pause"
@@ -271,7 +273,7 @@ fn Worker.bring_up_to_date(self, card: Card, may_download: Bool, since: Monotoni
       @download(card)
     })
   } catch LongPause(_) {
-    :stale(@store.load(card), "the bank asked for a pause")
+    :stale(@store.load(card), failures.paused)
   }
 }
 
