@@ -370,6 +370,31 @@ test "a purchase doesn't take a final entry that a dropped one fits better, even
   })
 }
 
+test "names that are spelled alike are one merchant's, and Hindi and Thai marks tell names apart" {
+  (before, after, is_same) = each(
+    ("PAYPAL", "PAYPAL", true),
+    ("The Store", "The Store", true),
+    ("कोमल", "कोमल दिल्ली", true),
+    ("CAFÉ RÉMY", "cafe remy", true),
+    ("PAYPAL", "The Store", false),
+    ("", "", false),
+    ("कमल", "कोमल", false),
+    ("ข้าว", "ข่าว", false),
+  )
+  with_bank(() => {
+    process = start_linking()
+    var direct = App { card: "a" }, vanished = App { card: "b" }
+    (purchase, final) = (pending(-3, 500, before), posted(-3, 500, after))
+    expect direct.sees(process, [purchase]) == "+1"
+    expect direct.sees(process, [final]) == if is_same { "~1" } else { "-1 +2" }
+
+    expect vanished.sees(process, [purchase]) == "+1"
+    expect vanished.sees(process, []) == "-1"
+    expect vanished.sees(process, [final]) == if is_same { "+2 1→2" } else { "+2" }
+    finish(process)
+  })
+}
+
 fn pending_fares(days: [Int]) -> List<Entry> { days.map(on => pending(on, 290, "MTA")) }
 fn posted_fares(days: [Int]) -> List<Entry> { days.map(on => posted(on, 290, "MTA")) }
 
