@@ -58,6 +58,11 @@ pub fn Name.matches(self, other: Name) -> Bool {
   begins(@words, other.words) or begins(other.words, @words)
 }
 
+// However a merchant is called, its purchases can keep their ids.
+pub proof fn matches_itself(description: Str) {
+  claim description.is_blank() or Name(description).matches(Name(description))
+}
+
 fn begins(short: [Text], long: [Text]) -> Bool {
   // A busy card compares many pairs, and the first letter rules out most without joining words.
   if short.is_empty() or long.is_empty() or short[0].get(0) != long[0].get(0) { return false }

@@ -90,6 +90,34 @@ test "four letters may stand for a first word, and three for a later one" {
   expect is_same(first, second) and is_same(second, first)
 }
 
+// A letter, and the first and last of the code points that have its script's vowel and tone marks.
+const scripts: List<(Text, u32, u32)> = [
+  ("क", 0x901, 0x903),
+  ("क", 0x93e, 0x94d),
+  ("ข", 0xe31, 0xe31),
+  ("ข", 0xe34, 0xe3a),
+  ("ข", 0xe47, 0xe4d),
+  ("ক", 0x9be, 0x9c4),
+  ("க", 0xbbe, 0xbc2),
+  ("ຂ", 0xec8, 0xecb),
+]
+
+test "names that differ in one vowel or tone mark are two merchants', wherever it is" {
+  ((letter, first, last), letter_count) = (each(scripts), each(1, 3, 9, 10, 12))
+  var marks: List<Text> = [""]
+  for code in first..=last { marks.push("{Char.of(code) else panic("it's a mark")}") }
+
+  for before in 1..=letter_count {
+    names = marks.map(mark => letter.repeat(before) + mark + letter.repeat(letter_count - before))
+    for name in names {
+      for other in names {
+        expect is_same(name, other) == (name == other)
+        expect is_same(name, "POS {other} 12 DELHI") == (name == other)
+      }
+    }
+  }
+}
+
 // ## Searching long lists
 
 fn expect_search_to_agree(left: [Text], right: [Text]) {
