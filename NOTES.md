@@ -23,6 +23,8 @@
 - A final entry may be dated from 1 day before it to 10 days after. One that's still pending has to have the same date.
 - The amount may differ by up to 30% of the pending one, and never changes sign.
 - One merchant name has to begin the other. Case, accents, punctuation and filler such as "POS" or "SQ" are ignored. A name of ten letters or more may be cut off in a word.
+- Names that are spelled exactly alike, and aren't blank, are one merchant's. One that's all filler or punctuation, such as PAYPAL, matches no other spelling, even in another case.
+- Vowel and tone marks tell names apart, in Hindi, Thai and the other main scripts of South and Southeast Asia. Hindi's nukta counts as an accent. Marks aren't letters, so a word that lacks just its last marks isn't one that's cut off.
 - A word may be abbreviated, as in WHOLE FDS MKT. A name's first word counts as an abbreviation only if it has four letters or more, as AMZN has and CVS hasn't. Digits aren't letters.
 - A name begins after any numbers of four digits or more, such as 01/05 or XX4411. Its first word counts even if it has digits, as in 1PASSWORD or 76, and later words with digits are ignored.
 - Each side has to be the other's only candidate. Equal amounts are settled first, and then the rest.

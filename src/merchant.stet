@@ -21,11 +21,19 @@ const shortest_reference = 4
 // A first word with fewer letters than this is a name of its own: CVS isn't short for CANVAS.
 const shortest_first_abbreviation = 4
 
-// The words of a description that tell merchants apart, in lower case and without accents.
-pub type Name { words: List<Text> }
+// Hindi often leaves out this dot, so it's ignored like an accent.
+const nukta = '\u{93c}'
+
+// The words of a description that tell merchants apart, in lower case and without accents. One that
+// has none, such as PAYPAL, is known by its exact `spelling`, unless it's blank.
+pub type Name { words: List<Text>, spelling: Text? = none }
 
 pub fn Name.new(description: Str) -> Name {
   words = words_in(description).filter(word => not filler.has(word))
+  if words.is_empty() and not description.is_blank() {
+    return Name { words, spelling: description }
+  }
+
   start = words.find_where(word => not is_reference(word)) else return Name { words }
 
   // Branch and reference numbers come and go. But the first word stays even if it has a digit, or
@@ -34,15 +42,24 @@ pub fn Name.new(description: Str) -> Name {
 }
 
 fn words_in(description: Str) -> List<Text> {
-  chars = text_search.fold(description).char_list()
+  // Some letters and their marks can be written in two ways.
+  chars = unicode.nfc(text_search.fold(description)).char_list()
   var spaced = ""
   for at, c in chars {
     is_in_date = c == '/' and [at - 1, at + 1].all(beside => chars.get(beside) is some('0'..='9'))
-    if c is '\'' | '’' or is_in_date { continue }
-    spaced.push_char(if unicode.is_letter(c) or c.is_digit() { c } else { ' ' })
+    if c is '\'' | '’' or c == nukta or is_in_date { continue }
+    spaced.push_char(if unicode.is_letter(c) or c.is_digit() or is_mark(c) { c } else { ' ' })
   }
 
   spaced.words().map(word => "{word}")
+}
+
+// Whether it's a mark of one of the scripts that write vowels and tones that way.
+fn is_mark(c: Char) -> Bool {
+  unicode.category(c) is :nonspacing_mark | :spacing_mark
+    and unicode.script(c) is :devanagari | :bengali | :gurmukhi | :gujarati | :oriya | :tamil
+      | :telugu | :kannada | :malayalam | :sinhala | :thaana | :tibetan | :thai | :lao | :myanmar
+      | :khmer
 }
 
 // Whether it's a number that a bank may put before the name, such as 01/05 or XX4411.
@@ -53,8 +70,9 @@ fn is_reference(word: Str) -> Bool {
 fn digit_count(word: Str) -> Int { word.bytes.count(byte => byte.is_digit()) }
 
 // The whole of one name has to begin the other. A shared first word isn't enough, or Blue Bottle
-// would be Blue Apron. A description with no words of its own matches nothing.
+// would be Blue Apron.
 pub fn Name.matches(self, other: Name) -> Bool {
+  if @spelling is not none { return @spelling == other.spelling }
   begins(@words, other.words) or begins(other.words, @words)
 }
 
@@ -84,9 +102,21 @@ fn stands_for(short: Str, word: Str, position: Size) -> Bool {
 // Ignores the spaces, so that WAL-MART begins WALMART SUPERCENTER.
 fn begins_by_letters(short: [Text], long: [Text]) -> Bool {
   letters = short.join("")
-  if letters.char_count() >= shortest_cut_name { return long.join("").starts_with(letters) }
-  any count in 1..=long.size { long[..count].join("") == letters }
+  var begun = ""
+  for word in long {
+    begun.add(word)
+    if begun.size < letters.size { continue }
+
+    // A word that's cut off has lost more than its last marks.
+    lost = begun.strip_prefix(letters) else return false
+    return lost.is_empty()
+      or (letter_count(letters) >= shortest_cut_name and letter_count(lost) > 0)
+  }
+
+  false
 }
+
+fn letter_count(letters: Str) -> Int { letters.char_list().count(c => not is_mark(c)) }
 
 const vowels = ascii_set("aeiou")
 

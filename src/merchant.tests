@@ -14,6 +14,14 @@ test "a merchant is recognized in its other wordings" {
     ("CAFE ZURICH", "Café Zürich"),
     ("ПЯТЁРОЧКА 77", "Пятёрочка Москва"),
     ("POS 76", "76"),
+    ("POS PURCHASE", "POS PURCHASE"),
+    ("***", "***"),
+    ("CAFE\u{301} RE\u{301}MY", "Cafe Remy"),
+    ("\u{95b}ायका", "ज\u{93c}ायका दिल्ली"),
+    ("ज\u{93c}ायका", "जायका"),
+    ("ক\u{9cb}মল", "ক\u{9c7}\u{9be}মল"),
+    ("ก\u{e38}\u{e49}ง", "ก\u{e49}\u{e38}ง"),
+    ("अग्रवाल मिष्ठान भ", "अग्रवाल मिष्ठान भंडार"),
   )
   expect is_same(first, second) and is_same(second, first)
 }
@@ -28,8 +36,12 @@ test "merchants that only look alike are told apart" {
     ("SKY", "SPARKY'S"),
     ("PAYPAL *ETSY", "PAYPAL *EBAY"),
     ("76", "7611"),
-    ("POS PURCHASE", "POS PURCHASE"),
+    ("POS PURCHASE", "POS PURCHASE CARD"),
+    ("PAYPAL", "PAYPAL *ETSY"),
+    ("PAYPAL", "PayPal"),
+    ("सीताराम कुमार", "सीताराम कुमारस्वामी"),
     ("", "Cafe"),
+    (" \u{a0}", " \u{a0}"),
   )
   expect not is_same(first, second) and not is_same(second, first)
 }
@@ -143,7 +155,7 @@ fn expect_search_to_agree(left: [Text], right: [Text]) {
 const confusable_words: List<Text> = [
   "MARKET", "MRKT", "MKT", "MRK", "RKT", "MARK", "ET", "MARKETS", "MARKETPLACE", "MARKETPLAC",
   "MARKETPLA", "PLACE", "PLC", "AMAZON", "AMZN", "AZN", "COFFEE", "CFF", "76", "0105", "POS",
-  "ПЯТЬ", "ПЯ", "ТЬ",
+  "ПЯТЬ", "ПЯ", "ТЬ", "कमल", "कमला", "ा",
 ]
 
 fn confusable_name(edit rng: random.Rng, variety: Size) -> Text {

@@ -8,10 +8,16 @@ pub data Block { left: List<Size>, right: List<Size> }
 // each name that begins others, so a busy merchant's pairs are never listed one by one.
 pub fn matching_blocks(left: [Text], right: [Text]) -> List<Block> {
   if left.is_empty() or right.is_empty() { return [] }
-  (left_names, left_positions) = distinct_names(left)
-  (right_names, right_positions) = distinct_names(right)
+  (left_names, left_positions, left_spellings) = distinct_names(left)
+  (right_names, right_positions, right_spellings) = distinct_names(right)
 
   var blocks = List<Block>()
+  for spelling, positions in left_spellings {
+    if right_spellings.get(spelling) is some(alike) {
+      blocks.push(Block { left: positions, right: alike })
+    }
+  }
+
   begun_by_left = beginnings(left_names, right_names)
   for short, longs in begun_by_left {
     blocks.push(Block {
@@ -33,15 +39,17 @@ pub fn matching_blocks(left: [Text], right: [Text]) -> List<Block> {
   blocks
 }
 
-// Returns each name once, and the positions of the descriptions that have it.
-fn distinct_names(descriptions: [Text]) -> (List<Name>, List<List<Size>>) {
-  var positions = Map<List<Text>, List<Size>>()
+// Returns each name that has words once, and the positions of the descriptions that have it. Last
+// come the positions of those that are known by their spelling.
+fn distinct_names(descriptions: [Text]) -> (List<Name>, List<List<Size>>, Map<Text, List<Size>>) {
+  var positions = Map<List<Text>, List<Size>>(), spellings = Map<Text, List<Size>>()
   for at, description in descriptions {
-    words = Name(description).words
-    if not words.is_empty() { positions.get_or_insert(words, []).push(at) }
+    name = Name(description)
+    if name.spelling is some(spelling) { spellings.get_or_insert(spelling, []).push(at) }
+    if not name.words.is_empty() { positions.get_or_insert(name.words, []).push(at) }
   }
 
-  (positions.keys().map(words => Name { words }), positions.values())
+  (positions.keys().map(words => Name { words }), positions.values(), spellings)
 }
 
 // For each short name that begins any, the long ones that it begins. Both are given by position.
