@@ -368,6 +368,10 @@ fn Worker.download(self, card: Card) -> Outcome {
     after Worker.fetch(_, _, _) failed _ { Failures.add(card) called }
   }
 
+  claim if succeeds {
+    after Bank.download(_, _, _) failed Incomplete(_) { Failures.add(card) called }
+  }
+
   // No app hears of a change that hasn't been saved.
   claim if succeeds {
     after Feed.record(_, _, _, _, _) returned _ { Store.save returned _ }
