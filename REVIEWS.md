@@ -1,4 +1,5 @@
 # Reviews
+The four bugs below have since been fixed. So have two of the points for the owner: one card that keeps every card stale, and names that are all filler.
 
 ## 2027-01-09, second review, of c05096f
 One new bug was found, and a new way into the first review's bug 1. The code hasn't changed, so both of that review's bugs are still open. This ran the built program against a stand-in bank, apart from the changes of the clock, which were simulated. Days count from today.
