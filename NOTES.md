@@ -1,8 +1,5 @@
 # Notes
 
-## Open questions
-- Should a card wait if its own pause was short, and another card's long one then dropped its download? Today it doesn't, since it was dropped for another's refusal. So a card that always gets short pauses can have one more download in a `--fresh-for` for each that's dropped.
-
 ## Rules that must always hold
 1. If I apply the changes that I'm sent, I have exactly what the bank listed in the latest complete download, however long I've been away. Days outside it stay as they were last seen.
 2. Two purchases that look identical stay two, and one purchase never becomes two on the days of a download.
