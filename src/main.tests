@@ -276,6 +276,25 @@ test "a download that fails partway removes nothing, and the next one catches up
   })
 }
 
+test "one entry that can't be read keeps its card stale, until the bank no longer lists it" {
+  with_bank(() => {
+    var app = App {}
+    process = start_linking()
+    expect app.sees(process, [posted(-2, 450, "Cafe")]) == "+1"
+
+    bakery = posted(-1, 700, "Bakery")
+    declined = json.encode(posted(-1, 900, "Books")).replace("posted", "declined")
+    page = `{"total":2,"entries":[` + "{json.encode(bakery)},{declined}" + `]}`
+    Peers.refusals = [FakeResponse { body: page }]
+    expect app.ask(process) is :stale(update)
+      and update.problem == "the bank's page 1 can't be read"
+      and update.changes.is_empty()
+
+    expect app.sees(process, [bakery]) == "-1 +2"
+    finish(process)
+  })
+}
+
 // ## Links
 
 fn set_date(on: Int) {
@@ -1189,6 +1208,22 @@ test "when the bank asks for a pause, every card waits" {
   })
 }
 
+test "a pause that's given as a date lasts until then, by the worker's clock" {
+  with_bank(() => {
+    var app = App {}
+    process = start_linking()
+    end = day(0).start_of_day() + 12h
+    move_clock(end - 60s - Clock.now())
+    Peers.refusals = [
+      FakeResponse { status: 503, headers: [("retry-after", "Sun, 28 Feb 2027 12:00:00 GMT")] },
+    ]
+    expect app.sees(process, [posted(-2, 450, "Cafe")]) == "+1"
+    expect end <= Peers.requests[1] < end + 2s
+    finish(process)
+    expect answers_in(process.stdout()).size == 1
+  })
+}
+
 // Has the bank refuse a worker's request, and kills the worker two seconds later.
 fn kill_after_refusal(refusal: FakeResponse) {
   Peers.refusals = [refusal]
@@ -1995,6 +2030,27 @@ fn play(steps: [Step], wait_out: Duration?) {
 
 // ## Mistakes
 
+// BANK_URL isn't set, so a complaint about that shows that the arguments were accepted.
+fn expect_no_start(arguments: Str, complaint: Str) {
+  scenarios.run(main, autostart: false, () => {
+    run = run_command(arguments)
+    expect run.exit_code == 2 and run.stdout == "" and run.stderr.contains(complaint)
+  })
+}
+
+test "the folder has to be given" { expect_no_start("", "FOLDER") }
+
+test "--requests, --per, --downloads and --overlap-days have ranges" {
+  (option, complaint) = each(
+    ("--requests 0", "--requests"),
+    ("--downloads 1000001", "--downloads"),
+    ("--per 745h", "--per"),
+    ("--overlap-days 0", "--overlap-days"),
+    ("--per 744h --requests 1000000 --downloads 1000000 --overlap-days 36500", "BANK_URL"),
+  )
+  expect_no_start("feeds {option}", complaint)
+}
+
 test "--full-every takes a length of time" {
   (option, complaint) = each(
     ("--full-every soon", "length"),
@@ -2002,10 +2058,7 @@ test "--full-every takes a length of time" {
     ("--full-every", "value"),
     ("--full-every 0s", "BANK_URL"),
   )
-  scenarios.run(main, autostart: false, () => {
-    run = run_command("feeds {option}")
-    expect run.exit_code == 2 and run.stdout == "" and run.stderr.contains(complaint)
-  })
+  expect_no_start("feeds {option}", complaint)
 }
 
 test "--wait-out takes a length of time" {
@@ -2015,10 +2068,7 @@ test "--wait-out takes a length of time" {
     ("--wait-out", "value"),
     ("--wait-out 0s", "BANK_URL"),
   )
-  scenarios.run(main, autostart: false, () => {
-    run = run_command("feeds {option}")
-    expect run.exit_code == 2 and run.stdout == "" and run.stderr.contains(complaint)
-  })
+  expect_no_start("feeds {option}", complaint)
 }
 
 test "--history-days is from 1 to 36,500, and may be less than --overlap-days" {
@@ -2028,10 +2078,7 @@ test "--history-days is from 1 to 36,500, and may be less than --overlap-days" {
     ("--history-days 36500", "BANK_URL"),
     ("--history-days 1 --overlap-days 30", "BANK_URL"),
   )
-  scenarios.run(main, autostart: false, () => {
-    run = run_command("feeds {option}")
-    expect run.exit_code == 2 and run.stdout == "" and run.stderr.contains(complaint)
-  })
+  expect_no_start("feeds {option}", complaint)
 }
 
 test "--hold takes a whole number of 1 or more, and may be repeated" {
@@ -2042,10 +2089,7 @@ test "--hold takes a whole number of 1 or more, and may be repeated" {
     ("--hold", "value"),
     ("--hold 100 --hold 17500", "BANK_URL"),
   )
-  scenarios.run(main, autostart: false, () => {
-    run = run_command("feeds {option}")
-    expect run.exit_code == 2 and run.stdout == "" and run.stderr.contains(complaint)
-  })
+  expect_no_start("feeds {option}", complaint)
 }
 
 test "the worker won't start if it can't tell how much of the allowance is left" {
