@@ -153,6 +153,11 @@ fn finish(process: HostProcess) {
   expect process.wait_for_exit(1m) is some(0 | 1)
 }
 
+fn kill(process: HostProcess, limit: Duration = 1s) {
+  process.signal(:kill)
+  expect process.wait_for_exit(limit) is not none
+}
+
 fn answers_in(output: Str) -> List<Answer> {
   output.lines().map(line => json.try_decode<Answer>(line) else panic("not an answer: {line}"))
 }
@@ -279,7 +284,8 @@ test "a download that fails partway removes nothing, and the next one catches up
 test "one entry that can't be read keeps its card stale, until the bank no longer lists it" {
   with_bank(() => {
     var app = App {}
-    process = start_linking()
+    set_date(0)
+    process = start_uncached()
     expect app.sees(process, [posted(-2, 450, "Cafe")]) == "+1"
 
     bakery = posted(-1, 700, "Bakery")
@@ -301,9 +307,8 @@ fn set_date(on: Int) {
   move_clock(day(on).start_of_day() - time.date(Clock.now()).start_of_day())
 }
 
-// Starts a worker on day 0, which downloads for every request.
-fn start_linking(options: Str = "") -> HostProcess {
-  set_date(0)
+// Starts a worker for which no feed is fresh, so that every request leads to a download.
+fn start_uncached(options: Str = "") -> HostProcess {
   start_command("state --fresh-for 0s {options}")
 }
 
@@ -326,14 +331,15 @@ fn App.sees(edit self, process: HostProcess, take listed: List<Entry>) -> Text {
 test "a purchase that vanished before it posted is linked, after a restart and just once" {
   with_bank(() => {
     var app = App {}, newcomer = App {}
-    first_run = start_linking()
+    set_date(0)
+    first_run = start_uncached()
     expect app.sees(first_run, [pending(-4, 2000, "TST* LUIGIS")]) == "+1"
     var after_first = copy app
     expect app.sees(first_run, []) == "-1"
     var after_second = copy app
     finish(first_run)
 
-    second_run = start_linking()
+    second_run = start_uncached()
     dinner = posted(-2, 2400, "Luigi's Trattoria")
     expect app.sees(second_run, [dinner]) == "+2 1→2"
     expect after_first.sees(second_run, [dinner]) == "-1 +2 1→2"
@@ -350,7 +356,8 @@ test "a purchase that vanished before it posted is linked, after a restart and j
 test "a purchase that was listed both ways is linked, if its final entry is later and no correction" {
   (purchase, final) = (pending(-3, 5000, "Whole Foods"), posted(-2, 5000, "Whole Foods"))
   with_bank(() => {
-    process = start_linking()
+    set_date(0)
+    process = start_uncached()
     var plain = App { card: "a" }, together = App { card: "b" }, corrected = App { card: "c" }
     expect plain.sees(process, [purchase]) == "+1"
     expect plain.sees(process, [purchase, final]) == "+2"
@@ -368,7 +375,8 @@ test "a purchase that was listed both ways is linked, if its final entry is late
 
 test "a purchase doesn't take a final entry that a dropped one fits better, even a linked one" {
   with_bank(() => {
-    process = start_linking()
+    set_date(0)
+    process = start_uncached()
     var swapped = App { card: "a" }, tied = App { card: "b" }, linked = App { card: "c" }
     lunch = posted(-3, 1000, "DELI")
     expect swapped.sees(process, [pending(-3, 1000, "DELI")]) == "+1"
@@ -401,7 +409,8 @@ test "names that are spelled alike are one merchant's, and Hindi and Thai marks 
     ("ข้าว", "ข่าว", false),
   )
   with_bank(() => {
-    process = start_linking()
+    set_date(0)
+    process = start_uncached()
     var direct = App { card: "a" }, vanished = App { card: "b" }
     (purchase, final) = (pending(-3, 500, before), posted(-3, 500, after))
     expect direct.sees(process, [purchase]) == "+1"
@@ -419,7 +428,8 @@ fn posted_fares(days: [Int]) -> List<Entry> { days.map(on => posted(on, 290, "MT
 
 test "daily fares are linked by their dates, and identical ones once there are as many" {
   with_bank(() => {
-    process = start_linking()
+    set_date(0)
+    process = start_uncached()
     var dated = App { card: "a" }, redated = App { card: "b" }, twins = App { card: "c" }
     expect dated.sees(process, pending_fares([-5, -4, -3])) == "+1 +2 +3"
     expect dated.sees(process, posted_fares([-5, -4, -3])) == "-1 -2 -3 +4 +5 +6 1→4 2→5 3→6"
@@ -452,7 +462,8 @@ test "a hold is linked to its bill if --hold gives its amount, and the changes a
   (options, links) = each(("--hold 100 --hold 17500", " 1→4 2→5"), ("", ""))
   with_bank(() => {
     var app = App {}
-    process = start_linking(options)
+    set_date(0)
+    process = start_uncached(options)
     expect app.sees(process, fuel_holds()) == "+1 +2 +3"
     expect app.sees(process, fuel_bills()) == "-1 -2 -3 +4 +5 +6 +7{links}"
     finish(process)
@@ -462,13 +473,14 @@ test "a hold is linked to its bill if --hold gives its amount, and the changes a
 test "a restart with other holds undoes no link, and makes new ones only once something changes" {
   with_bank(() => {
     var app = App {}
-    first_run = start_linking("--hold 17500")
+    set_date(0)
+    first_run = start_uncached("--hold 17500")
     _ = app.sees(first_run, fuel_holds())
     var absent = copy app
     expect app.sees(first_run, fuel_bills()) == "-1 -2 -3 +4 +5 +6 +7 2→5"
     finish(first_run)
 
-    second_run = start_linking("--hold 100")
+    second_run = start_uncached("--hold 100")
     expect app.sees(second_run, fuel_bills()) == ""
     later = fuel_bills() + [posted(-3, 17_500, "EXXON")]
     expect app.sees(second_run, later) == "+8 1→4"
@@ -496,7 +508,8 @@ test "a card's file and cursor from before links still work, and what they hold 
     (cafe, diner) = (posted(-54, 450, "Cafe"), posted(-53, 2400, "Diner"))
     var app = App { cursor: "6-39874edbd1403555", held: Map.of_pairs([(3, cafe), (4, diner)]) }
 
-    process = start_linking()
+    set_date(0)
+    process = start_uncached()
     expect app.sees(process, [cafe, diner]) == ""
     expect app.sees(process, [cafe, diner, posted(0, 900, "Books")]) == "+5 1→4"
     finish(process)
@@ -506,7 +519,8 @@ test "a card's file and cursor from before links still work, and what they hold 
 test "apps that share a download each get the links for their own cursor" {
   with_bank(() => {
     var early = App { name: "early" }, late = App { name: "late" }
-    process = start_linking("--hold 100 --hold 17500")
+    set_date(0)
+    process = start_uncached("--hold 100 --hold 17500")
     _ = early.sees(process, fuel_holds()[..1])
     _ = late.sees(process, fuel_holds())
 
@@ -531,10 +545,10 @@ fn was_asked_from(first: Int) -> Bool { Peers.asked_from == "{day(first)}" }
 
 test "a charge that was moved and one that was listed late are put right after a week" {
   with_bank(() => {
-    move_clock(-24h)  // It's day 0.
+    set_date(0)
     var app = App {}
     Peers.cards["visa"] = [posted(-20, 8000, "Hotel")]
-    first_run = start_command("state --fresh-for 0s")
+    first_run = start_uncached()
     expect app.ask(first_run) is :current(_) and app.held.keys() == [1]
 
     (hotel, florist) = (posted(-10, 8000, "Hotel"), posted(-30, 3000, "Florist"))
@@ -545,7 +559,7 @@ test "a charge that was moved and one that was listed late are put right after a
     expect was_asked_from(-14)
     finish(first_run)
 
-    second_run = start_command("state --fresh-for 0s")
+    second_run = start_uncached()
     wait(144h)
     Peers.refusals = [FakeResponse { status: 404 }]
     expect app.ask(second_run) is :stale(update) and update.changes.is_empty()
@@ -679,7 +693,8 @@ test "a purchase that's been pending for nearly the whole history takes no downl
     Peers.first_kept = day(-90)
     Peers.refuses_old_days = true
     var app = App {}
-    process = start_linking()
+    set_date(0)
+    process = start_uncached()
     for told in ["+1", ""] {
       expect app.sees(process, [pending(-85, 3000, "Garage")]) == told and was_asked_from(-90)
     }
@@ -707,7 +722,8 @@ test "a download that waits past midnight doesn't ask for the day that has just 
   refuses = each(false, true)
   with_bank(() => {
     var app = App {}
-    process = start_linking("--full-every 0s")
+    set_date(0)
+    process = start_uncached("--full-every 0s")
     listed = [posted(-90, 8000, "Hotel")] + monday()
     expect app.sees(process, listed) == "+1 +2 +3 +4 +5 +6"
 
@@ -923,7 +939,7 @@ test "requests that come before or during a download share it, and each is answe
   with_bank(() => {
     Peers.cards["visa"] = monday()[..2]
     Peers.slow_cards.add("visa")
-    process = start_command("state --fresh-for 0s")
+    process = start_uncached()
     process.type_text(App { name: "a" }.request() + App { name: "b" }.request())
     wait(2s)
     process.type_text(App { name: "c" }.request())
@@ -1065,8 +1081,7 @@ test "however long requests take to reach the bank, it gets no more than it allo
       process = start_command(command)
       process.type_text(requests_for_empty_cards("early", 3))
       wait(lifetime.length)
-      process.signal(:kill)
-      expect process.wait_for_exit(1s) is not none
+      kill(process)
     }
 
     run = run_command(command, input: requests_for_empty_cards("late", 6))
@@ -1082,8 +1097,8 @@ test "a request that a kill left on its way counts for as long as it might arriv
     process = start_command(command)
     process.type_text(requests_for_empty_cards("early", 1))
     wait(300ms)
-    process.signal(:kill)
-    expect process.wait_for_exit(1s) is not none and Peers.requests.size == 1
+    kill(process)
+    expect Peers.requests.size == 1
 
     for _ in 0..restarts {
       expect run_command(command) == CommandResult {}
@@ -1138,8 +1153,8 @@ test "after a restart, a request that a slow disk held up counts from when it wa
   with_bank(() => {
     process = start_on_slow_disk([])
     wait(40s)
-    process.signal(:kill)
-    expect process.wait_for_exit(1s) is not none and Peers.requests.size == 1
+    kill(process)
+    expect Peers.requests.size == 1
 
     expect run_command("state --requests 1", input: requests_for_new_cards(["b"])).exit_code == 0
     expect busiest_minute() == 1
@@ -1211,7 +1226,8 @@ test "when the bank asks for a pause, every card waits" {
 test "a pause that's given as a date lasts until then, by the worker's clock" {
   with_bank(() => {
     var app = App {}
-    process = start_linking()
+    set_date(0)
+    process = start_uncached()
     end = day(0).start_of_day() + 12h
     move_clock(end - 60s - Clock.now())
     Peers.refusals = [
@@ -1230,8 +1246,8 @@ fn kill_after_refusal(refusal: FakeResponse) {
   process = start_command("state")
   process.type_text(requests_for_new_cards(["a"]))
   wait(2s)
-  process.signal(:kill)
-  expect process.wait_for_exit(1s) is not none and Peers.requests.size == 1
+  kill(process)
+  expect Peers.requests.size == 1
 }
 
 test "a pause outlasts a kill and a power cut, and restarts don't make it longer" {
@@ -1257,8 +1273,8 @@ test "a request that waited out a pause still counts if the worker is killed dur
     Peers.slow_cards = Set.of(["a", "b"])
     process.type_text(requests_for_new_cards(["a", "b"]))
     wait(303s)
-    process.signal(:kill)
-    expect process.wait_for_exit(1s) is not none and Peers.requests.size == 3
+    kill(process)
+    expect Peers.requests.size == 3
 
     expect run_command("state --requests 2", input: requests_for_new_cards(["c"])).exit_code == 0
     expect busiest_minute() == 2
@@ -1279,8 +1295,7 @@ test "whatever holds requests up, and whenever the worker is killed, the allowan
     process.type_text(requests_for_new_cards(["a", "b"]))
     expect becomes_true(1h, () => Peers.requests.size >= requests_before_kill)
     wait(time_before_kill)
-    process.signal(:kill)
-    expect process.wait_for_exit(1m) is not none
+    kill(process, limit: 1m)
 
     set_disk_fault(:ok)
     wait(downtime)
@@ -1295,8 +1310,8 @@ test "a request that a kill cut off counts after the next start, and not after l
     process = start_command("state --requests 1")
     process.type_text(requests_for_new_cards(["a"]))
     wait(2s)
-    process.signal(:kill)
-    expect process.wait_for_exit(1s) is not none and run_command("state") == CommandResult {}
+    kill(process)
+    expect run_command("state") == CommandResult {}
 
     for card in ["b", "c"] {
       wait(2m)
@@ -1339,8 +1354,8 @@ test "of two pauses that overlap, the one that ends later outlasts a restart" {
     process = start_command("state")
     process.type_text(requests_for_new_cards(["a", "b"]))
     wait(5s)
-    process.signal(:kill)
-    expect process.wait_for_exit(1s) is not none and Peers.requests.size == 2
+    kill(process)
+    expect Peers.requests.size == 2
 
     expect run_command("state", input: requests_for_new_cards(["c"])).exit_code == 0
     expect 10m <= Peers.requests[2] - Peers.requests[1] < 10m + 5s
@@ -1392,7 +1407,8 @@ test "during a long pause a saved feed is sent with its links, even after a rest
   with_bank(() => {
     var app = App { card: "a" }, newcomer = App { card: "b" }
     var lost = App { card: "a", cursor: "3-00" }
-    first_run = start_linking("--wait-out 10s")
+    set_date(0)
+    first_run = start_uncached("--wait-out 10s")
     expect app.sees(first_run, [pending(-4, 2000, "TST* LUIGIS")]) == "+1"
     var absent = [copy app, copy app]
     expect app.sees(first_run, []) == "-1"
@@ -1428,7 +1444,7 @@ test "during a long pause a saved feed is sent with its links, even after a rest
     first_run.close_input()
     expect first_run.wait_for_exit(1s) == 1
 
-    second_run = start_command("state --fresh-for 0s --wait-out 10s")
+    second_run = start_uncached("--wait-out 10s")
     expect absent[1].ask_briefly(second_run) == saved and Peers.requests.size == 4
     finish(second_run)
   })
@@ -1553,7 +1569,8 @@ test "a card whose download has just failed keeps its own problem during a long 
 test "a long pause in the middle of a download answers the whole line, and changes no feed" {
   with_bank(() => {
     var app = App { card: "a" }
-    process = start_linking("--wait-out 0s --downloads 1")
+    set_date(0)
+    process = start_uncached("--wait-out 0s --downloads 1")
     expect app.sees(process, [posted(-2, 500, "Cafe")]) == "+1"
 
     listed: List<Entry> = [posted(-1, 700, "Bakery"), posted(-1, 900, "Florist")]
@@ -1582,7 +1599,7 @@ test "the whole line is answered, even if the pause stops being long before that
     input = requests_for_empty_cards("card", 20)
     expect run_command("state", input: input).exit_code == 0
 
-    process = start_command("state --wait-out 10s --fresh-for 0s --downloads 1 --requests 100")
+    process = start_uncached("--wait-out 10s --downloads 1 --requests 100")
     Peers.refusals = [FakeResponse { ..pause_for(seconds), delay_ms: 5000 }]
     process.type_text(input)
     wait(4s)
@@ -1883,7 +1900,7 @@ type Steps = List<Step> where it.size <= 12
 
 fn start_busy_worker(wait_out: Duration?) -> HostProcess {
   option = if wait_out is some(longest) { "--wait-out {longest}" } else { "" }
-  start_command("state --requests 5 --fresh-for 0s {option}")
+  start_uncached("--requests 5 {option}")
 }
 
 // Two apps on each card, which always ask together, and a worker that's started again and again.
@@ -1937,8 +1954,7 @@ fn Story.restart(edit self, cuts_power: Bool) {
   // No worker could keep a pause that it hadn't had the time to save.
   while Peers.pauses.last() is some(at) and Clock.now() - at < 1s { wait(1s) }
 
-  @process.signal(:kill)
-  expect @process.wait_for_exit(1s) is not none
+  kill(@process)
   @read_answers()
   if cuts_power { power_loss() }
   self = Story {
