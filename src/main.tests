@@ -23,12 +23,12 @@ shared type FakeBank {
   cards: Map<Text, List<Entry>> = Map(),
   broken_page: Int? = none,
   slow_cards: Set<Text> = Set(),
-  refusals: List<FakeResponse> = [],
+  script: List<FakeResponse> = [],  // What it says to the next requests, whatever they ask.
   always_refused: Map<Text, FakeResponse> = Map(),  // By card.
-  refused_at: Map<Text, List<Moment>> = Map(),      // When each of those was asked for.
+  refused_at: Map<Text, List<Moment>> = Map(),  // When each of those was asked for.
   // After this many requests in all, the visa card's list changes to this.
   upcoming: (Int, List<Entry>)? = none,
-  hold_ups: List<Duration> = [],  // How long the next requests take to arrive, last first.
+  hold_ups: List<Duration> = [],  // How long the next requests take to arrive.
   requests: List<Moment> = [],    // When each one arrived.
   asked_from: Text = "",          // The first day of the latest request.
   pauses: List<Moment> = [],      // When it answered 429.
@@ -41,7 +41,7 @@ const page_size = 2
 
 FakeBank is Peers {
   fn respond(edit self, request: PeerRequest) -> FakeResponse {
-    hold_up = @hold_ups.pop() else 0s
+    hold_up = if @hold_ups.is_empty() { 0s } else { @hold_ups.remove(0) }
     var response = @receive(PeerRequest { ..request, at: request.at + hold_up })
     response.delay_ms += hold_up.ms()
     response
@@ -55,9 +55,10 @@ fn FakeBank.receive(edit self, request: PeerRequest) -> FakeResponse {
   from = time.Date.parse(@asked_from) else panic("a day is a date")
   @longest_reach = max(@longest_reach, time.days_between(from, time.date(request.at - 100ms)))
   expect request.header("authorization") == "Bearer placeholder-token"
-  if @refusals.pop() is some(refusal) {
-    if refusal.status == 429 { @pauses.push(request.at) }
-    return refusal
+  if not @script.is_empty() {
+    scripted = @script.remove(0)
+    if scripted.status == 429 { @pauses.push(request.at) }
+    return scripted
   }
 
   ["GET", "cards", card, "activity"] = request.route else panic("the bank has one route")
@@ -66,9 +67,9 @@ fn FakeBank.receive(edit self, request: PeerRequest) -> FakeResponse {
     return refusal
   }
 
-  all = @cards.get(card) else return FakeResponse { status: 404 }
+  all = @cards.get(card) else return Reply.not_found.response()
   number = request.query["page"].to_int() else panic("a page is a number")
-  if number == @broken_page { return FakeResponse { status: 500 } }
+  if number == @broken_page { return Reply.error.response() }
 
   first = if @first_kept is some(kept) { max(@asked_from, "{kept}") } else { @asked_from }
   if @refuses_old_days and first != @asked_from { return FakeResponse { status: 400 } }
@@ -76,9 +77,56 @@ fn FakeBank.receive(edit self, request: PeerRequest) -> FakeResponse {
   listed = all.filter(entry => first <= "{entry.date}" <= request.query["to"])
   entries = listed[min((number - 1) * page_size, listed.size)..].first_items(page_size)
   FakeResponse {
-    body: json.encode(Page { total: listed.size, entries }),
+    ..page_of(listed.size, entries),
     delay_ms: if @slow_cards.has(card) { 5000 } else { 0 },
   }
+}
+
+// What the bank may say in place of the page that it was asked for.
+type Reply =
+  | empty_list
+  | first_of_two_pages
+  | miscounted
+  | unreadable
+  | not_found
+  | error
+  | slow_error
+  | pause
+  | broken_connection
+  | too_late  // It would come after the request's time limit.
+
+table Reply.response(self) -> FakeResponse {
+  :empty_list         => FakeResponse { body: `{"total":0,"entries":[]}` }
+  :first_of_two_pages => page_of(total: 2, entries: [posted(0, 700, "Bakery")])
+  :miscounted         => FakeResponse { body: `{"total":1,"entries":[]}` }
+  :unreadable         => FakeResponse { body: "<html>" }
+  :not_found          => FakeResponse { status: 404 }
+  :error              => FakeResponse { status: 500 }
+  :slow_error         => FakeResponse { status: 500, delay_ms: 20_000 }
+  :pause              => pause_for(90)
+  :broken_connection  => FakeResponse { status: 0 }
+  :too_late           => FakeResponse { delay_ms: 60_000 }
+}
+
+fn page_of(total: Size, entries: [Entry]) -> FakeResponse {
+  FakeResponse { body: json.encode(Page { total, entries }) }
+}
+
+fn pause_for(seconds: Int) -> FakeResponse {
+  FakeResponse { status: 429, headers: [("retry-after", "{seconds}")] }
+}
+
+// Each way that the bank asks for a pause, and how long that lasts with the default --per.
+table PauseKind | length: Duration {
+  timed_429     | 5m
+  timed_503     | 5m
+  untimed_429   | 1m
+}
+
+table PauseKind.response(self) -> FakeResponse {
+  :timed_429   => pause_for(300)
+  :timed_503   => FakeResponse { ..pause_for(300), status: 503 }
+  :untimed_429 => FakeResponse { status: 429 }
 }
 
 with Peers = FakeBank {}
@@ -291,7 +339,7 @@ test "one entry that can't be read keeps its card stale, until the bank no longe
     bakery = posted(-1, 700, "Bakery")
     declined = json.encode(posted(-1, 900, "Books")).replace("posted", "declined")
     page = `{"total":2,"entries":[` + "{json.encode(bakery)},{declined}" + `]}`
-    Peers.refusals = [FakeResponse { body: page }]
+    Peers.script = [FakeResponse { body: page }]
     expect app.ask(process) is :stale(update)
       and update.problem == "the bank's page 1 can't be read"
       and update.changes.is_empty()
@@ -561,7 +609,7 @@ test "a charge that was moved and one that was listed late are put right after a
 
     second_run = start_uncached()
     wait(144h)
-    Peers.refusals = [FakeResponse { status: 404 }]
+    Peers.script = [Reply.not_found.response()]
     expect app.ask(second_run) is :stale(update) and update.changes.is_empty()
     expect was_asked_from(-83)
 
@@ -646,7 +694,7 @@ test "whatever the bank revises, a week later the app has just what it lists" (r
       today += round.days
 
       if round.is_refused {
-        Peers.refusals = [FakeResponse { status: 404 }]
+        Peers.script = [Reply.not_found.response()]
         saved = read_file("state/cards/visa.json")
         expect run_command("state", input: app.request()).exit_code == 1
         expect read_file("state/cards/visa.json") == saved
@@ -728,7 +776,7 @@ test "a download that waits past midnight doesn't ask for the day that has just 
     expect app.sees(process, listed) == "+1 +2 +3 +4 +5 +6"
 
     move_clock(day(1).start_of_day() - 1m - Clock.now())
-    Peers.refusals = [pause_for(300)]
+    Peers.script = [pause_for(300)]
     Peers.first_kept = day(-89)
     Peers.refuses_old_days = refuses
     expect app.sees(process, listed) == "" and was_asked_from(-89)
@@ -749,21 +797,14 @@ test "a download that can't be finished in a day fails, and wastes no turn on a 
   })
 }
 
-type Setback = error | pause | broken_connection
-type Setbacks = List<Setback> where it.size <= 2
+// Each of these makes a download wait, and then go on.
+type DelayingReply = Reply where it is :slow_error | :pause | :broken_connection
+type DelayingReplies = List<DelayingReply> where it.size <= 2
 type Seconds = Int where 0 <= it <= 200
 
 // After some days, an app asks shortly before midnight.
-data Visit { days: Age, seconds_left: Seconds, setbacks: Setbacks }
+data Visit { days: Age, seconds_left: Seconds, replies: DelayingReplies }
 type Visits = List<Visit> where it.size <= 3
-
-fn Setback.response(self) -> FakeResponse {
-  match self {
-    :error => FakeResponse { status: 500, delay_ms: 20_000 }
-    :pause => pause_for(90)
-    :broken_connection => FakeResponse { status: 0 }
-  }
-}
 
 test "whatever the options and the waits, no request goes back past the history" (
   history: Age,
@@ -779,7 +820,7 @@ test "whatever the options and the waits, no request goes back past the history"
     for visit in visits {
       today += visit.days + 2
       move_clock(day(today).start_of_day() - 1s * visit.seconds_left - Clock.now())
-      Peers.refusals = visit.setbacks.map(setback => setback.response())
+      Peers.script = visit.replies.map(reply => reply.response())
       expect app.ask(process) is :current(update)
         and not update.changes.any(change => change is :removed(_))
     }
@@ -822,20 +863,21 @@ test "a closed card is tried once in each --fresh-for, and other cards go on" {
   })
 }
 
-type Trouble = closed | down | unreadable | miscounted
+type FailingReply = Reply where it is :not_found | :slow_error | :unreadable | :miscounted
 
 // All that the bank says during one download, which then fails.
-fn Trouble.responses(self) -> List<FakeResponse> {
-  match self {
-    :closed => [FakeResponse { status: 404 }]
-    :down => List.filled(4, FakeResponse { status: 500, delay_ms: 20_000 })
-    :unreadable => [FakeResponse { body: "<html>" }]
-    :miscounted => List.filled(2, FakeResponse { body: `{"total":1,"entries":[]}` })
+fn until_it_fails(reply: FailingReply) -> List<FakeResponse> {
+  times = match reply {
+    :slow_error => 4
+    :miscounted => 2
+    else => 1
   }
+
+  List.filled(times, reply.response())
 }
 
 // Some minutes pass, and a new app asks.
-data Attempt { minutes: Minutes, trouble: Trouble? }
+data Attempt { minutes: Minutes, trouble: FailingReply? }
 type Attempts = List<Attempt> where it.size <= 8
 
 test "however a download fails, its answer stands for just --fresh-for" (attempts: Attempts) {
@@ -851,7 +893,7 @@ test "however a download fails, its answer stands for just --fresh-for" (attempt
     for attempt in attempts {
       wait(1m * attempt.minutes, jumps: 1)
       age += attempt.minutes
-      Peers.refusals = attempt.trouble?.responses() else []
+      Peers.script = attempt.trouble.map(reply => until_it_fails(reply)) else []
       (requests, began) = (Peers.requests.size, Clock.now())
       var app = App {}
       answer = app.ask(process)
@@ -878,7 +920,7 @@ test "closed cards are answered at once, however many apps ask and whoever has t
     process.type_text(input.join(""))
     wait(10s)
 
-    Peers.refusals = [pause_for(120)]
+    Peers.script = [pause_for(120)]
     process.type_text(requests_for_new_cards(["a"]))
     for round in 2..=4 {
       wait(10s)
@@ -1003,7 +1045,7 @@ fn requests_for_new_cards(names: [Str]) -> Text {
 
 test "pages, second readings and retries of all cards share one allowance" {
   with_bank(() => {
-    Peers.refusals = List.filled(3, FakeResponse { status: 500 })
+    Peers.script = List.filled(3, Reply.error.response())
     run = run_command("state --requests 6", input: requests_for_new_cards([
       "a", "b", "c", "d", "e",
     ]))
@@ -1029,25 +1071,17 @@ test "requests that the network held up don't bunch with the next ones" {
   })
 }
 
-type Ending = page | error | broken_connection | time_limit
-
-fn Ending.response(self) -> FakeResponse {
-  match self {
-    :page => FakeResponse { body: `{"total":0,"entries":[]}` }
-    :error => FakeResponse { status: 500 }
-    :broken_connection => FakeResponse { status: 0 }
-    :time_limit => FakeResponse { delay_ms: 60_000 }
-  }
-}
+// One for each way that a request can end.
+type EndingReply = Reply where it is :empty_list | :error | :broken_connection | :too_late
 
 test "however a request ends, it counts until just one period later" {
-  ending = each(Ending.all)
+  ending = each(Reply.all.filter_map(reply => EndingReply.of(reply)))
   with_bank(() => {
-    Peers.refusals = [ending.response()]
+    Peers.script = [ending.response()]
     Peers.hold_ups = [20s]
     began = Clock.now()
     run = run_command("state --requests 1 --per 5s", input: requests_for_empty_cards("card", 2))
-    ended = began + if ending is :time_limit { 30s } else { 20s }
+    ended = began + if ending is :too_late { 30s } else { 20s }
     expect run.exit_code == 0 and 5s <= Peers.requests[1] - ended < 5500ms
   })
 }
@@ -1060,7 +1094,7 @@ table HoldUp | length: Duration {
   longest    | 29s
 }
 
-data Trip { hold_up: HoldUp, ending: Ending }
+data Trip { hold_up: HoldUp, ending: EndingReply }
 type Trips = List<Trip> where it.size <= 6
 type Allowed = Int where 1 <= it <= 3
 
@@ -1075,7 +1109,7 @@ test "however long requests take to reach the bank, it gets no more than it allo
   set_time_limit(120s)
   with_bank(() => {
     Peers.hold_ups = trips.map(trip => trip.hold_up.length)
-    Peers.refusals = trips.map(trip => trip.ending.response())
+    Peers.script = trips.map(trip => trip.ending.response())
     command = "state --requests {allowed} --per 10s"
     for lifetime in lifetimes {
       process = start_command(command)
@@ -1190,36 +1224,23 @@ test "a restart with a smaller allowance still answers from a fresh feed at once
 
 test "a 503 that asks for no pause doesn't cause one" {
   with_bank(() => {
-    Peers.refusals = [FakeResponse { status: 503 }]
+    Peers.script = [FakeResponse { status: 503 }]
     expect run_command("state", input: requests_for_new_cards(["a"])).exit_code == 0
     expect Peers.requests[1] - Peers.requests[0] < 5s
   })
 }
 
-fn pause_for(seconds: Int) -> FakeResponse {
-  FakeResponse { status: 429, headers: [("retry-after", "{seconds}")] }
-}
-
-// Each way that the bank asks for a pause, and how long that is.
-fn pauses() -> List<(FakeResponse, Duration)> {
-  [
-    (pause_for(300), 5m),
-    (FakeResponse { ..pause_for(300), status: 503 }, 5m),
-    (FakeResponse { status: 429 }, 1m),
-  ]
-}
-
 test "when the bank asks for a pause, every card waits" {
-  (refusal, pause) = each(pauses())
+  pause = each(PauseKind.all)
   with_bank(() => {
-    Peers.refusals = [refusal]
+    Peers.script = [pause.response()]
     process = start_command("state")
     process.type_text(requests_for_new_cards(["a"]))
     wait(10s)
     process.type_text(requests_for_new_cards(["b"]))
     process.close_input()
     expect process.wait_for_exit(10m) == 0
-    expect pause <= Peers.requests[1] - Peers.requests[0] < pause + 5s
+    expect pause.length <= Peers.requests[1] - Peers.requests[0] < pause.length + 5s
   })
 }
 
@@ -1230,7 +1251,7 @@ test "a pause that's given as a date lasts until then, by the worker's clock" {
     process = start_uncached()
     end = day(0).start_of_day() + 12h
     move_clock(end - 60s - Clock.now())
-    Peers.refusals = [
+    Peers.script = [
       FakeResponse { status: 503, headers: [("retry-after", "Sun, 28 Feb 2027 12:00:00 GMT")] },
     ]
     expect app.sees(process, [posted(-2, 450, "Cafe")]) == "+1"
@@ -1242,7 +1263,7 @@ test "a pause that's given as a date lasts until then, by the worker's clock" {
 
 // Has the bank refuse a worker's request, and kills the worker two seconds later.
 fn kill_after_refusal(refusal: FakeResponse) {
-  Peers.refusals = [refusal]
+  Peers.script = [refusal]
   process = start_command("state")
   process.type_text(requests_for_new_cards(["a"]))
   wait(2s)
@@ -1251,14 +1272,14 @@ fn kill_after_refusal(refusal: FakeResponse) {
 }
 
 test "a pause outlasts a kill and a power cut, and restarts don't make it longer" {
-  (refusal, pause) = each(pauses())
+  pause = each(PauseKind.all)
   with_bank(() => {
-    kill_after_refusal(refusal)
+    kill_after_refusal(pause.response())
     power_loss()
     wait(20s)
     expect run_command("state") == CommandResult {}
     expect run_command("state", input: requests_for_new_cards(["b"])).exit_code == 0
-    expect pause <= Peers.requests[1] - Peers.requests[0] < pause + 5s
+    expect pause.length <= Peers.requests[1] - Peers.requests[0] < pause.length + 5s
   })
 }
 
@@ -1269,7 +1290,7 @@ test "a request that waited out a pause still counts if the worker is killed dur
 
     // One card is refused while the other's turn is being saved.
     set_disk_fault(:slow(10ms))
-    Peers.refusals = [pause_for(300)]
+    Peers.script = [pause_for(300)]
     Peers.slow_cards = Set.of(["a", "b"])
     process.type_text(requests_for_new_cards(["a", "b"]))
     wait(303s)
@@ -1290,7 +1311,7 @@ test "whatever holds requests up, and whenever the worker is killed, the allowan
     process = start_command("state --requests 2")
     wait(1s)
     set_disk_fault(:slow(sync_time))
-    Peers.refusals = [pause_for(pause)]
+    Peers.script = [pause_for(pause)]
     Peers.slow_cards = Set.of(["a", "b"])
     process.type_text(requests_for_new_cards(["a", "b"]))
     expect becomes_true(1h, () => Peers.requests.size >= requests_before_kill)
@@ -1347,9 +1368,9 @@ test "after the clock is put back, a pause is served once more, and no longer" {
 test "of two pauses that overlap, the one that ends later outlasts a restart" {
   (first, second) = each((600, 30), (30, 600))
   with_bank(() => {
-    Peers.refusals = [
-      FakeResponse { ..pause_for(second), delay_ms: 2000 },
+    Peers.script = [
       FakeResponse { ..pause_for(first), delay_ms: 1000 },
+      FakeResponse { ..pause_for(second), delay_ms: 2000 },
     ]
     process = start_command("state")
     process.type_text(requests_for_new_cards(["a", "b"]))
@@ -1387,18 +1408,18 @@ fn App.ask_briefly(edit self, process: HostProcess) -> Answer {
 }
 
 test "a pause from before a restart is waited out only once --wait-out or less is left" {
-  (refusal, pause) = each(pauses())
+  pause = each(PauseKind.all)
   with_bank(() => {
-    kill_after_refusal(refusal)
+    kill_after_refusal(pause.response())
     var app = App { card: "a" }
     process = start_command("state --wait-out 10s")
     expect is_paused(app.ask_briefly(process))
-    wait(Peers.requests[0] + pause - 11s - Clock.now())
+    wait(Peers.requests[0] + pause.length - 11s - Clock.now())
     expect is_paused(app.ask_briefly(process))
 
     wait(2s)
     expect app.ask(process) is :current(_) and app.holds(monday())
-    expect pause <= Peers.requests[1] - Peers.requests[0] < pause + 1s
+    expect pause.length <= Peers.requests[1] - Peers.requests[0] < pause.length + 1s
     finish(process)
   })
 }
@@ -1416,7 +1437,7 @@ test "during a long pause a saved feed is sent with its links, even after a rest
     Peers.cards["a"] = [dinner]
     :current(third) = app.ask(first_run) else panic("not current: {first_run.stdout()}")
 
-    Peers.refusals = [pause_for(3600)]
+    Peers.script = [pause_for(3600)]
     nothing = Update {
       app: "penny",
       card: "b",
@@ -1459,7 +1480,7 @@ test "a fresh card is current during a long pause, and only the refused one is w
     expect apps[0].ask(process) is :current(_)
 
     wait(began + 10s - Clock.now())
-    Peers.refusals = [FakeResponse { ..pause_for(60), status: 503 }]
+    Peers.script = [FakeResponse { ..pause_for(60), status: 503 }]
     expect is_paused(apps[1].ask_briefly(process))
 
     wait(began + 20s - Clock.now())
@@ -1482,7 +1503,7 @@ test "a fresh card is current during a long pause, and only the refused one is w
 test "a pause of just --wait-out is waited out, and so is any without the option" {
   (options, seconds) = each(("--wait-out 10s", 10), ("--wait-out 0s", 0), ("", 3600))
   with_bank(() => {
-    Peers.refusals = [pause_for(seconds)]
+    Peers.script = [pause_for(seconds)]
     process = start_command("state {options}")
     process.type_text(requests_for_new_cards(["a"]))
     process.close_input()
@@ -1496,7 +1517,7 @@ test "the refused card is paused on any try, however little too long the pause i
   with_bank(() => {
     var app = App {}
     Peers.cards["visa"] = []
-    Peers.refusals = [pause_for(11)] + List.filled(earlier_tries, FakeResponse { status: 500 })
+    Peers.script = List.filled(earlier_tries, Reply.error.response()) + [pause_for(11)]
     process = start_command("state --wait-out 10s")
     wait(1s)
     set_disk_fault(:slow(sync_time))
@@ -1510,9 +1531,9 @@ test "the refused card is paused on any try, however little too long the pause i
 test "a long pause ends the waits for the allowance and for another try" {
   with_bank(() => {
     // One card is refused while one is about to try again, and two have no turn.
-    Peers.refusals = [
-      FakeResponse { ..pause_for(600), delay_ms: 2100 },
+    Peers.script = [
       FakeResponse { status: 500, delay_ms: 2000 },
+      FakeResponse { ..pause_for(600), delay_ms: 2100 },
     ]
     process = start_command("state --wait-out 10s --requests 2 --per 1h")
     process.type_text(requests_for_empty_cards("card", 4))
@@ -1525,17 +1546,17 @@ test "a long pause ends the waits for the allowance and for another try" {
 
 test "a reply that's on its way is awaited, and its download goes on only if the pause allows" {
   (reply, pause, outcome, requests) = each(
-    (Ending.page.response(), 600, "current", 2),
-    (FakeResponse { status: 404 }, 600, "the bank answered page 1 with status 404", 2),
-    (FakeResponse { status: 500 }, 600, "the bank asked for a pause", 2),
-    (FakeResponse { status: 0 }, 600, "the bank asked for a pause", 2),
+    (Reply.empty_list.response(), 600, "current", 2),
+    (Reply.not_found.response(), 600, "the bank answered page 1 with status 404", 2),
+    (Reply.error.response(), 600, "the bank asked for a pause", 2),
+    (Reply.broken_connection.response(), 600, "the bank asked for a pause", 2),
     (pause_for(1), 600, "the bank asked for a pause", 2),
-    (first_of_two_pages(), 600, "the bank asked for a pause", 2),
-    (FakeResponse { status: 500 }, 25, "current", 3),
+    (Reply.first_of_two_pages.response(), 600, "the bank asked for a pause", 2),
+    (Reply.error.response(), 25, "current", 3),
   )
   with_bank(() => {
     Peers.cards["visa"] = []
-    Peers.refusals = [pause_for(pause), FakeResponse { ..reply, delay_ms: 20_000 }]
+    Peers.script = [FakeResponse { ..reply, delay_ms: 20_000 }, pause_for(pause)]
     process = start_command("state --wait-out 10s")
     process.type_text(App {}.request())
     wait(1s)
@@ -1548,14 +1569,10 @@ test "a reply that's on its way is awaited, and its download goes on only if the
   })
 }
 
-fn first_of_two_pages() -> FakeResponse {
-  FakeResponse { body: json.encode(Page { total: 2, entries: [posted(0, 700, "Bakery")] }) }
-}
-
 test "a card whose download has just failed keeps its own problem during a long pause" {
   with_bank(() => {
     var closed = App { card: "closed" }, other = App {}
-    Peers.refusals = [pause_for(600)] + List.filled(4, FakeResponse { status: 500 })
+    Peers.script = List.filled(4, Reply.error.response()) + [pause_for(600)]
     process = start_command("state --wait-out 0s")
     failed = closed.ask(process)
     expect is_paused(other.ask_briefly(process))
@@ -1574,8 +1591,8 @@ test "a long pause in the middle of a download answers the whole line, and chang
     expect app.sees(process, [posted(-2, 500, "Cafe")]) == "+1"
 
     listed: List<Entry> = [posted(-1, 700, "Bakery"), posted(-1, 900, "Florist")]
-    first_page = json.encode(Page { total: 2, entries: listed[..1] })
-    Peers.refusals = [pause_for(600), FakeResponse { body: first_page, delay_ms: 2000 }]
+    first_page = page_of(total: 2, entries: listed[..1])
+    Peers.script = [FakeResponse { ..first_page, delay_ms: 2000 }, pause_for(600)]
     process.type_text(app.request())
     wait(1s)
     process.type_text(requests_for_new_cards(["b", "c"]))
@@ -1600,7 +1617,7 @@ test "the whole line is answered, even if the pause stops being long before that
     expect run_command("state", input: input).exit_code == 0
 
     process = start_uncached("--wait-out 10s --downloads 1 --requests 100")
-    Peers.refusals = [FakeResponse { ..pause_for(seconds), delay_ms: 5000 }]
+    Peers.script = [FakeResponse { ..pause_for(seconds), delay_ms: 5000 }]
     process.type_text(input)
     wait(4s)
     set_disk_fault(:slow(1s))
@@ -1619,7 +1636,7 @@ test "a turn that a long pause left unused doesn't count, in this run or the nex
 
     // One card is refused while the other's turn is being saved.
     set_disk_fault(:slow(10ms))
-    Peers.refusals = [pause_for(300)]
+    Peers.script = [pause_for(300)]
     process.type_text(requests_for_empty_cards("card", 2))
     wait(5m + 1s)
     expect answers_in(process.stdout()).count(is_paused) == 2 and Peers.requests.size == 1
@@ -1664,13 +1681,13 @@ test "a card waits after its own pause if that was long, and not after another c
     (pause_for(30), 335s),
     (pause_for(90), 395s),
     (pause_for(10), 0s),
-    (FakeResponse { status: 500 }, 0s),
-    (first_of_two_pages(), 0s),
+    (Reply.error.response(), 0s),
+    (Reply.first_of_two_pages.response(), 0s),
   )
   with_bank(() => {
     var app = App {}, other = App { card: "amex" }
     Peers.cards["visa"] = []
-    Peers.refusals = [pause_for(60), FakeResponse { ..reply, delay_ms: 5000 }]
+    Peers.script = [FakeResponse { ..reply, delay_ms: 5000 }, pause_for(60)]
     process = start_command("state --wait-out 10s")
     began = Clock.now()
     process.type_text(app.request())
@@ -1695,7 +1712,7 @@ test "a refused card waits even if its pause can't be saved, and is sent its sav
     _ = app.refresh()
     wait(1h)
 
-    Peers.refusals = [FakeResponse { ..pause_for(60), delay_ms: 5000 }]
+    Peers.script = [FakeResponse { ..pause_for(60), delay_ms: 5000 }]
     process = start_command("state --wait-out 10s")
     process.type_text(app.request())
     wait(1s)
@@ -1715,12 +1732,11 @@ type Asks = List<(Minutes, Bool)> where it.size <= 6
 test "however often it's asked for, a card that's always refused is tried just when its wait is over" (
   asks: Asks,
   fresh_minutes: Minutes,
-  kind: Allowed,
+  pause: PauseKind,
 ) {
   set_time_limit(120s)
-  (refusal, pause) = pauses()[kind - 1]
   with_bank(() => {
-    Peers.always_refused["x"] = refusal
+    Peers.always_refused["x"] = pause.response()
     Peers.refused_at["x"] = []
     command = "state --wait-out 0s --fresh-for {1m * fresh_minutes}"
     var process = start_command(command), refused = App { card: "x" }
@@ -1737,7 +1753,8 @@ test "however often it's asked for, a card that's always refused is tried just w
       expect is_paused(refused.ask_briefly(process))
       expect Peers.refused_at["x"].size == tries + if now >= wait_end { 1 } else { 0 }
       if now >= wait_end {
-        (pause_end, wait_end) = (now + pause, now + pause + 1m * fresh_minutes)
+        pause_end = now + pause.length
+        wait_end = pause_end + 1m * fresh_minutes
       }
 
       var healthy = App { card: "card-{at}" }
@@ -1847,7 +1864,7 @@ test "whatever fails as a long pause begins, no feed changes and no request is a
     saved = read_file("state/cards/visa.json")
 
     wait(48h)
-    Peers.refusals = List.filled(8, pause_for(3600))
+    Peers.script = List.filled(8, pause_for(3600))
     (input, began) = (app.request() + App { card: "amex" }.request(), Clock.now())
     run = faults.simulate(() => run_command("state --wait-out 10s", input: input))
     expect Clock.now() - began < 1h and run.stdout.count("\n") <= 2
@@ -1855,7 +1872,7 @@ test "whatever fails as a long pause begins, no feed changes and no request is a
     app.apply_whole_lines(run.stdout)
     expect read_file("state/cards/visa.json") == saved
 
-    Peers.refusals = []
+    Peers.script = []
     Peers.cards["visa"] = wednesday()
     wait(1h)
     expect app.refresh().size == 3 and app.holds(wednesday())
@@ -1985,7 +2002,7 @@ fn Story.take_step(edit self, step: Step) {
       }
     }
     :refuse(is_pause) =>
-      Peers.refusals.push(if is_pause { pause_for(150) } else { FakeResponse { status: 404 } })
+      Peers.script.insert(0, if is_pause { pause_for(150) } else { Reply.not_found.response() })
     :idle(minutes) => wait(1m * minutes)
     :restart(cuts_power) => @restart(cuts_power)
   }
@@ -2026,7 +2043,7 @@ fn play(steps: [Step], wait_out: Duration?) {
     story.finish()
 
     // Once the bank is steady, one more request brings each app up to date.
-    Peers.refusals = []
+    Peers.script = []
     story = Story {
       process: start_busy_worker(none),
       wait_out: none,
