@@ -12,217 +12,19 @@ import ./changes { Change, Id, Removal, Row }
 import ./entry { Entry }
 import ./links { Link }
 import ./messages { Answer, Request, Update }
-import ./pages { Page }
-import ./samples { day, pending, posted }
+import ./samples { Age, Minutes, day, monday, pending, posted, wednesday }
+import ./scenes/support/apps {
+  App, answered, answers_in, is_paused, requests_for_empty_cards, requests_for_new_cards,
+}
+import ./scenes/support/fake_bank { FakeBank, busiest, busiest_minute, was_asked_from }
+import ./scenes/support/operator {
+  finish, kill, kill_after_refusal, set_date, start_uncached, with_bank,
+}
+import ./scenes/support/replies { PauseKind, Reply, page_of, pause_for }
 
 with scenarios
 
-// ## The bank
-
-shared type FakeBank {
-  cards: Map<Text, List<Entry>> = Map(),
-  broken_page: Int? = none,
-  slow_cards: Set<Text> = Set(),
-  script: List<FakeResponse> = [],  // What it says to the next requests, whatever they ask.
-  always_refused: Map<Text, FakeResponse> = Map(),  // By card.
-  refused_at: Map<Text, List<Moment>> = Map(),  // When each of those was asked for.
-  // After this many requests in all, the visa card's list changes to this.
-  upcoming: (Int, List<Entry>)? = none,
-  hold_ups: List<Duration> = [],  // How long the next requests take to arrive.
-  requests: List<Moment> = [],    // When each one arrived.
-  asked_from: Text = "",          // The first day of the latest request.
-  pauses: List<Moment> = [],      // When it answered 429.
-  first_kept: time.Date? = none,  // It leaves out earlier days, or else refuses them.
-  refuses_old_days: Bool = false,
-  longest_reach: Int = 0,  // The most days that any request went back from when it left.
-}
-
-const page_size = 2
-
-FakeBank is Peers {
-  fn respond(edit self, request: PeerRequest) -> FakeResponse {
-    hold_up = if @hold_ups.is_empty() { 0s } else { @hold_ups.remove(0) }
-    var response = @receive(PeerRequest { ..request, at: request.at + hold_up })
-    response.delay_ms += hold_up.ms()
-    response
-  }
-}
-
-fn FakeBank.receive(edit self, request: PeerRequest) -> FakeResponse {
-  if @upcoming is some((after, listed)) and @requests.size == after { @cards["visa"] = listed }
-  @requests.push(request.at)
-  @asked_from = request.query["from"]
-  from = time.Date.parse(@asked_from) else panic("a day is a date")
-  @longest_reach = max(@longest_reach, time.days_between(from, time.date(request.at - 100ms)))
-  expect request.header("authorization") == "Bearer placeholder-token"
-  if not @script.is_empty() {
-    scripted = @script.remove(0)
-    if scripted.status == 429 { @pauses.push(request.at) }
-    return scripted
-  }
-
-  ["GET", "cards", card, "activity"] = request.route else panic("the bank has one route")
-  if @always_refused.get(card) is some(refusal) {
-    @refused_at.get_or_insert(card, []).push(request.at)
-    return refusal
-  }
-
-  all = @cards.get(card) else return Reply.not_found.response()
-  number = request.query["page"].to_int() else panic("a page is a number")
-  if number == @broken_page { return Reply.error.response() }
-
-  first = if @first_kept is some(kept) { max(@asked_from, "{kept}") } else { @asked_from }
-  if @refuses_old_days and first != @asked_from { return FakeResponse { status: 400 } }
-
-  listed = all.filter(entry => first <= "{entry.date}" <= request.query["to"])
-  entries = listed[min((number - 1) * page_size, listed.size)..].first_items(page_size)
-  FakeResponse {
-    ..page_of(listed.size, entries),
-    delay_ms: if @slow_cards.has(card) { 5000 } else { 0 },
-  }
-}
-
-// What the bank may say in place of the page that it was asked for.
-type Reply =
-  | empty_list
-  | first_of_two_pages
-  | miscounted
-  | unreadable
-  | not_found
-  | error
-  | slow_error
-  | pause
-  | broken_connection
-  | too_late  // It would come after the request's time limit.
-
-table Reply.response(self) -> FakeResponse {
-  :empty_list         => FakeResponse { body: `{"total":0,"entries":[]}` }
-  :first_of_two_pages => page_of(total: 2, entries: [posted(0, 700, "Bakery")])
-  :miscounted         => FakeResponse { body: `{"total":1,"entries":[]}` }
-  :unreadable         => FakeResponse { body: "<html>" }
-  :not_found          => FakeResponse { status: 404 }
-  :error              => FakeResponse { status: 500 }
-  :slow_error         => FakeResponse { status: 500, delay_ms: 20_000 }
-  :pause              => pause_for(90)
-  :broken_connection  => FakeResponse { status: 0 }
-  :too_late           => FakeResponse { delay_ms: 60_000 }
-}
-
-fn page_of(total: Size, entries: [Entry]) -> FakeResponse {
-  FakeResponse { body: json.encode(Page { total, entries }) }
-}
-
-fn pause_for(seconds: Int) -> FakeResponse {
-  FakeResponse { status: 429, headers: [("retry-after", "{seconds}")] }
-}
-
-// Each way that the bank asks for a pause, and how long that lasts with the default --per.
-table PauseKind | length: Duration {
-  timed_429     | 5m
-  timed_503     | 5m
-  untimed_429   | 1m
-}
-
-table PauseKind.response(self) -> FakeResponse {
-  :timed_429   => pause_for(300)
-  :timed_503   => FakeResponse { ..pause_for(300), status: 503 }
-  :untimed_429 => FakeResponse { status: 429 }
-}
-
 with Peers = FakeBank {}
-
-fn with_bank(story: fn()) {
-  settings: [Str] = ["BANK_URL={peer_address("bank")}", "BANK_TOKEN=placeholder-token"]
-  scenarios.run(main, autostart: false, settings: settings, story)
-}
-
-// ## An app
-
-// It's as strict as an app could be, and applies changes with none of the worker's code.
-type App {
-  name: Text = "penny",
-  card: Text = "visa",
-  cursor: Text = "0",
-  held: Map<Id, Entry> = Map(),
-  links: List<Link> = [],
-}
-
-fn App.request(self) -> Text {
-  json.object().put("app", @name).put("card", @card).put("cursor", @cursor).finish() + "\n"
-}
-
-fn App.apply(edit self, update: Update) {
-  expect update.app == @name and update.card == @card and update.after == @cursor
-  for change in update.changes {
-    match change {
-      :added(row) => expect not @held.has(row.id)
-      :changed(row) => expect @held[row.id].status is :pending
-      :removed(removal) => expect @held.swap_remove(removal.id) is not none
-    }
-
-    if change is :added(row) | :changed(row) { @held[row.id] = row.entry }
-  }
-
-  for link in update.links {
-    expect not @held.has(link.pending) and @held[link.final].status is :posted
-    ids = @links.flat_map(earlier => [earlier.pending, earlier.final])
-    expect not ids.has(link.pending) and not ids.has(link.final)
-    @links.push(link)
-  }
-
-  @cursor = update.cursor
-}
-
-fn App.holds(self, listed: [Entry]) -> Bool {
-  @held.values().map(e => json.encode(e)).sorted() == listed.map(e => json.encode(e)).sorted()
-}
-
-// Runs the worker for one request, which has to get a current answer, and returns its changes.
-fn App.refresh(edit self) -> List<Change> {
-  run = run_command("state", input: @request())
-  [:current(update)] = answers_in(run.stdout) else panic("not current: {run.stdout} {run.stderr}")
-  expect run.exit_code == 0
-  @apply(update)
-  update.changes
-}
-
-// Asks a worker that's running, and applies the answer if it has changes.
-fn App.ask(edit self, process: HostProcess) -> Answer {
-  earlier = process.stdout().size
-  process.type_text(@request())
-  expect becomes_true(10m, () => process.stdout().size > earlier)
-  [answer] = answers_in(process.stdout()[earlier..]) else panic("not one answer")
-  if answer is :current(update) | :stale(update) { @apply(update) }
-  answer
-}
-
-fn finish(process: HostProcess) {
-  process.close_input()
-  expect process.wait_for_exit(1m) is some(0 | 1)
-}
-
-fn kill(process: HostProcess, limit: Duration = 1s) {
-  process.signal(:kill)
-  expect process.wait_for_exit(limit) is not none
-}
-
-fn answers_in(output: Str) -> List<Answer> {
-  output.lines().map(line => json.try_decode<Answer>(line) else panic("not an answer: {line}"))
-}
-
-fn monday() -> List<Entry> {
-  [
-    posted(-40, 9900, "Gym"),
-    posted(0, 450, "Cafe"),
-    posted(0, 450, "Cafe"),
-    pending(1, 2000, "TST* LUIGIS"),
-    pending(1, 100, "FUEL STOP"),
-  ]
-}
-
-fn wednesday() -> List<Entry> {
-  monday()[..3] + [posted(2, 2400, "Luigi's Trattoria"), posted(2, 4510, "Fuel Stop 12")]
-}
 
 // ## Refreshing
 
@@ -350,31 +152,6 @@ test "one entry that can't be read keeps its card stale, until the bank no longe
 }
 
 // ## Links
-
-fn set_date(on: Int) {
-  move_clock(day(on).start_of_day() - time.date(Clock.now()).start_of_day())
-}
-
-// Starts a worker for which no feed is fresh, so that every request leads to a download.
-fn start_uncached(options: Str = "") -> HostProcess {
-  start_command("state --fresh-for 0s {options}")
-}
-
-// Has the bank list these entries, and asks. Returns the answer in short, as in "-1 +2 1→2".
-fn App.sees(edit self, process: HostProcess, take listed: List<Entry>) -> Text {
-  Peers.cards[@card] = listed
-  earlier = process.stdout().size
-  :current(update) = @ask(process) else panic("not current: {process.stdout()}")
-  expect process.stdout()[earlier..].contains("links") == not update.links.is_empty()
-
-  told = update.changes.map(change => match change {
-    :added(row) => "+{row.id}"
-    :changed(row) => "~{row.id}"
-    :removed(removal) => "-{removal.id}"
-  })
-
-  (told + update.links.map(link => "{link.pending}→{link.final}")).join(" ")
-}
 
 test "a purchase that vanished before it posted is linked, after a restart and just once" {
   with_bank(() => {
@@ -589,8 +366,6 @@ test "apps that share a download each get the links for their own cursor" {
 
 // ## Full downloads
 
-fn was_asked_from(first: Int) -> Bool { Peers.asked_from == "{day(first)}" }
-
 test "a charge that was moved and one that was listed late are put right after a week" {
   with_bank(() => {
     set_date(0)
@@ -657,7 +432,6 @@ test "a card's file from before full downloads is still read, and its next downl
   })
 }
 
-type Age = Int where 0 <= it <= 100
 type Gap = Int where 0 <= it <= 10
 
 // What the bank does to its books. Ages are in days, and it changes its oldest listing.
@@ -969,14 +743,6 @@ test "a card that was unavailable is tried again at once" {
 
 // ## Several things at once
 
-// The app and the card of each answer, which have to be current.
-fn answered(output: Str) -> List<Text> {
-  answers_in(output).map(answer => {
-    :current(update) = answer else panic("not current: {output}")
-    "{update.app} {update.card}"
-  })
-}
-
 test "requests that come before or during a download share it, and each is answered in turn" {
   with_bank(() => {
     Peers.cards["visa"] = monday()[..2]
@@ -1031,18 +797,6 @@ test "only so many cards are downloaded at once, and a fresh one doesn't wait fo
 
 // ## The bank's allowance
 
-fn busiest(period: Duration) -> Int {
-  times = Peers.requests
-  times.map(start => times.count(at => start <= at < start + period)).max() else 0
-}
-
-fn busiest_minute() -> Int { busiest(1m) }
-
-fn requests_for_new_cards(names: [Str]) -> Text {
-  for card in names { Peers.cards[card] = monday() }
-  names.map(card => App { card }.request()).join("")
-}
-
 test "pages, second readings and retries of all cards share one allowance" {
   with_bank(() => {
     Peers.script = List.filled(3, Reply.error.response())
@@ -1052,13 +806,6 @@ test "pages, second readings and retries of all cards share one allowance" {
     expect answered(run.stdout).size == 5
     expect Peers.requests.size == 5 * 5 + 3 and busiest_minute() == 6
   })
-}
-
-// Requests for this many cards, of one page each.
-fn requests_for_empty_cards(prefix: Str, count: Size) -> Text {
-  cards = List.filled_by(count, n => "{prefix}-{n}")
-  for card in cards { Peers.cards[card] = [] }
-  cards.map(card => App { card }.request()).join("")
 }
 
 test "requests that the network held up don't bunch with the next ones" {
@@ -1261,16 +1008,6 @@ test "a pause that's given as a date lasts until then, by the worker's clock" {
   })
 }
 
-// Has the bank refuse a worker's request, and kills the worker two seconds later.
-fn kill_after_refusal(refusal: FakeResponse) {
-  Peers.script = [refusal]
-  process = start_command("state")
-  process.type_text(requests_for_new_cards(["a"]))
-  wait(2s)
-  kill(process)
-  expect Peers.requests.size == 1
-}
-
 test "a pause outlasts a kill and a power cut, and restarts don't make it longer" {
   pause = each(PauseKind.all)
   with_bank(() => {
@@ -1394,18 +1131,6 @@ test "a file from before pauses were saved is still read, and its requests count
 }
 
 // ## Long pauses
-
-fn is_paused(answer: Answer) -> Bool {
-  answer is :stale(update) and update.problem == "the bank asked for a pause"
-}
-
-// Asks, and has to be answered within a second.
-fn App.ask_briefly(edit self, process: HostProcess) -> Answer {
-  began = Clock.now()
-  answer = @ask(process)
-  expect Clock.now() - began < 1s
-  answer
-}
 
 test "a pause from before a restart is waited out only once --wait-out or less is left" {
   pause = each(PauseKind.all)
@@ -1912,7 +1637,6 @@ type Step =
   | idle(minutes: Minutes)
   | restart(cuts_power: Bool)
 
-type Minutes = Int where 0 <= it <= 3
 type Steps = List<Step> where it.size <= 12
 
 fn start_busy_worker(wait_out: Duration?) -> HostProcess {

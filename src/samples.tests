@@ -22,3 +22,22 @@ pub fn download(first: Int, last: Int, entries: [Entry]) -> Download {
     panic("the test's download is wrong: {flaw.message}")
   }
 }
+
+// One card's list, before and after its dinner and its fuel have posted.
+pub fn monday() -> List<Entry> {
+  [
+    posted(-40, 9900, "Gym"),
+    posted(0, 450, "Cafe"),
+    posted(0, 450, "Cafe"),
+    pending(1, 2000, "TST* LUIGIS"),
+    pending(1, 100, "FUEL STOP"),
+  ]
+}
+
+pub fn wednesday() -> List<Entry> {
+  monday()[..3] + [posted(2, 2400, "Luigi's Trattoria"), posted(2, 4510, "Fuel Stop 12")]
+}
+
+// Small lengths of time, for generated tests.
+pub type Minutes = Int where 0 <= it <= 3
+pub type Age = Int where 0 <= it <= 100  // In days.
