@@ -1,22 +1,18 @@
-// These tests run the real main against a fake bank, on a simulated disk, network and clock. Each
-// begins on 2027-03-01, which is day 1.
-import json
+// These tests run the real main against a fake bank, as those in scenes/ do.
 import sim { FaultKind }
-import time
 import server/scenarios {
-  CommandResult, FakeResponse, PeerRequest, Peers, HostProcess, becomes_true, set_disk_fault,
-  move_clock, peer_address, power_loss, read_file, run_command, set_peer, start_command, wait,
-  write_file,
+  CommandResult, FakeResponse, HostProcess, Peers, becomes_true, move_clock, power_loss, read_file,
+  run_command, set_disk_fault, set_peer, start_command, wait, write_file,
 }
-import ./changes { Change, Id, Removal, Row }
+import ./changes { Removal, Row }
 import ./entry { Entry }
 import ./links { Link }
-import ./messages { Answer, Request, Update }
-import ./samples { Age, Minutes, day, monday, pending, posted, wednesday }
+import ./messages { Answer, Update }
+import ./samples { Minutes, day, monday, pending, posted, wednesday }
 import ./scenes/support/apps {
   App, answered, answers_in, is_paused, requests_for_empty_cards, requests_for_new_cards,
 }
-import ./scenes/support/fake_bank { FakeBank, busiest, busiest_minute, was_asked_from }
+import ./scenes/support/fake_bank { FakeBank, busiest, busiest_minute }
 import ./scenes/support/operator {
   finish, kill, kill_after_refusal, set_date, start_uncached, with_bank,
 }
@@ -25,721 +21,6 @@ import ./scenes/support/replies { PauseKind, Reply, page_of, pause_for }
 with scenarios
 
 with Peers = FakeBank {}
-
-// ## Refreshing
-
-test "a feed follows a card from one day to another" {
-  with_bank(() => {
-    var app = App {}
-    Peers.cards["visa"] = monday()
-    expect app.refresh().size == 5 and app.holds(monday())
-
-    wait(48h)
-    Peers.cards["visa"] = wednesday()
-    expect app.refresh() == [
-      :removed(Removal { id: 5 }),
-      :changed(Row { id: 4, entry: wednesday()[3] }),
-      :added(Row { id: 6, entry: wednesday()[4] }),
-    ]
-    expect app.holds(wednesday())
-  })
-}
-
-test "a hold that posts long after the overlap is replaced, unless the history has passed it" {
-  (history, is_replaced) = each((120, true), (119, false))
-  with_bank(() => {
-    var app = App {}
-    process = start_command("state --history-days {history}")
-    hold = pending(1, 30_000, "HOTEL")
-    for (today, told) in [(1, "+1"), (61, "")] {
-      set_date(today)
-      expect app.sees(process, [hold]) == told
-    }
-
-    set_date(121)
-    final = posted(3, 31_000, "Hotel")
-    expect app.sees(process, [final]) == if is_replaced { "~1" } else { "+2" }
-    expect app.holds(if is_replaced { [final] } else { [hold, final] })
-    finish(process)
-  })
-}
-
-test "a short name keeps its id at its own merchant, and isn't taken for a longer word" {
-  (hold_name, final_name, is_linked) = each(
-    ("CVS", "CANVAS CAFE", false),
-    ("DHL", "DAHLIA FLORIST", false),
-    ("CANVAS", "CVS PHARMACY", false),
-    ("CVS", "CVS PHARMACY", true),
-    ("AMZN", "Amazon", true),
-    ("WHOLE FDS MKT", "Whole Foods Market", true),
-  )
-  with_bank(() => {
-    var app = App {}
-    Peers.cards["visa"] = [pending(-2, 1000, hold_name)]
-    _ = app.refresh()
-
-    wait(1h)
-    final = posted(0, 1200, final_name)
-    Peers.cards["visa"] = [final]
-    expected: List<Change> = if is_linked {
-      [:changed(Row { id: 1, entry: final })]
-    } else {
-      [:removed(Removal { id: 1 }), :added(Row { id: 2, entry: final })]
-    }
-
-    expect app.refresh() == expected
-  })
-}
-
-test "a recent download answers without the bank, even in another run" {
-  with_bank(() => {
-    var first = App {}, second = App { name: "ledgerly" }
-    Peers.cards["visa"] = monday()
-    _ = first.refresh()
-    requests = Peers.requests.size
-    _ = second.refresh()
-    expect second.holds(monday()) and Peers.requests.size == requests
-  })
-}
-
-test "an answer is as of when its download began, however long that took" {
-  with_bank(() => {
-    Peers.slow_cards.add("a")
-    run = run_command("state", input: requests_for_new_cards(["a"]))
-    expect answers_in(run.stdout) is [:current(update)]
-      and update.as_of is some(as_of)
-      and Peers.requests[0] - 1s < as_of <= Peers.requests[0]
-  })
-}
-
-test "a download that fails partway removes nothing, and the next one catches up" {
-  with_bank(() => {
-    var app = App {}
-    Peers.cards["visa"] = monday()
-    _ = app.refresh()
-    saved = read_file("state/cards/visa.json")
-
-    wait(48h)
-    Peers.cards["visa"] = wednesday()
-    Peers.broken_page = 2
-    run = run_command("state", input: app.request())
-    expect answers_in(run.stdout) is [:stale(update)] and update.changes.is_empty()
-    expect run.exit_code == 1 and read_file("state/cards/visa.json") == saved
-
-    Peers.broken_page = none
-    expect app.refresh().size == 3 and app.holds(wednesday())
-  })
-}
-
-test "one entry that can't be read keeps its card stale, until the bank no longer lists it" {
-  with_bank(() => {
-    var app = App {}
-    set_date(0)
-    process = start_uncached()
-    expect app.sees(process, [posted(-2, 450, "Cafe")]) == "+1"
-
-    bakery = posted(-1, 700, "Bakery")
-    declined = json.encode(posted(-1, 900, "Books")).replace("posted", "declined")
-    page = `{"total":2,"entries":[` + "{json.encode(bakery)},{declined}" + `]}`
-    Peers.script = [FakeResponse { body: page }]
-    expect app.ask(process) is :stale(update)
-      and update.problem == "the bank's page 1 can't be read"
-      and update.changes.is_empty()
-
-    expect app.sees(process, [bakery]) == "-1 +2"
-    finish(process)
-  })
-}
-
-// ## Links
-
-test "a purchase that vanished before it posted is linked, after a restart and just once" {
-  with_bank(() => {
-    var app = App {}, newcomer = App {}
-    set_date(0)
-    first_run = start_uncached()
-    expect app.sees(first_run, [pending(-4, 2000, "TST* LUIGIS")]) == "+1"
-    var after_first = copy app
-    expect app.sees(first_run, []) == "-1"
-    var after_second = copy app
-    finish(first_run)
-
-    second_run = start_uncached()
-    dinner = posted(-2, 2400, "Luigi's Trattoria")
-    expect app.sees(second_run, [dinner]) == "+2 1→2"
-    expect after_first.sees(second_run, [dinner]) == "-1 +2 1→2"
-    expect newcomer.sees(second_run, [dinner]) == "+2"
-
-    corrected = Entry { ..dinner, amount: 2300 }
-    expect app.sees(second_run, []) == "-2"
-    expect app.sees(second_run, [corrected]) == "+3"
-    expect after_second.sees(second_run, [corrected]) == "+3"
-    finish(second_run)
-  })
-}
-
-test "a purchase that was listed both ways is linked, if its final entry is later and no correction" {
-  (purchase, final) = (pending(-3, 5000, "Whole Foods"), posted(-2, 5000, "Whole Foods"))
-  with_bank(() => {
-    set_date(0)
-    process = start_uncached()
-    var plain = App { card: "a" }, together = App { card: "b" }, corrected = App { card: "c" }
-    expect plain.sees(process, [purchase]) == "+1"
-    expect plain.sees(process, [purchase, final]) == "+2"
-    expect plain.sees(process, [final]) == "-1 1→2"
-
-    expect together.sees(process, [purchase, final]) == "+1 +2"
-    expect together.sees(process, [final]) == "-1"
-
-    expect corrected.sees(process, [purchase, posted(-9, 700, "Whole Foods")]) == "+1 +2"
-    expect corrected.sees(process, [purchase, final]) == "-2 +3"
-    expect corrected.sees(process, [final]) == "-1"
-    finish(process)
-  })
-}
-
-test "a purchase doesn't take a final entry that a dropped one fits better, even a linked one" {
-  with_bank(() => {
-    set_date(0)
-    process = start_uncached()
-    var swapped = App { card: "a" }, tied = App { card: "b" }, linked = App { card: "c" }
-    lunch = posted(-3, 1000, "DELI")
-    expect swapped.sees(process, [pending(-3, 1000, "DELI")]) == "+1"
-    expect swapped.sees(process, [pending(-2, 1200, "DELI")]) == "-1 +2"
-    expect swapped.sees(process, [lunch]) == "-2 +3 1→3"
-    expect swapped.sees(process, [lunch, posted(-2, 1200, "DELI")]) == "+4 2→4"
-
-    expect tied.sees(process, [pending(-3, 450, "DELI")]) == "+1"
-    expect tied.sees(process, [pending(-2, 450, "DELI")]) == "-1 +2"
-    expect tied.sees(process, [posted(-1, 450, "DELI")]) == "~2"
-
-    earlier = posted(-5, 1000, "DELI")
-    expect linked.sees(process, [pending(-5, 1000, "DELI")]) == "+1"
-    expect linked.sees(process, []) == "-1"
-    expect linked.sees(process, [earlier, pending(-3, 1100, "DELI")]) == "+2 +3 1→2"
-    expect linked.sees(process, [earlier, posted(-2, 1000, "DELI")]) == "-3 +4 3→4"
-    finish(process)
-  })
-}
-
-test "names that are spelled alike are one merchant's, and Hindi and Thai marks tell names apart" {
-  (before, after, is_same) = each(
-    ("PAYPAL", "PAYPAL", true),
-    ("The Store", "The Store", true),
-    ("कोमल", "कोमल दिल्ली", true),
-    ("CAFÉ RÉMY", "cafe remy", true),
-    ("PAYPAL", "The Store", false),
-    ("", "", false),
-    ("कमल", "कोमल", false),
-    ("ข้าว", "ข่าว", false),
-  )
-  with_bank(() => {
-    set_date(0)
-    process = start_uncached()
-    var direct = App { card: "a" }, vanished = App { card: "b" }
-    (purchase, final) = (pending(-3, 500, before), posted(-3, 500, after))
-    expect direct.sees(process, [purchase]) == "+1"
-    expect direct.sees(process, [final]) == if is_same { "~1" } else { "-1 +2" }
-
-    expect vanished.sees(process, [purchase]) == "+1"
-    expect vanished.sees(process, []) == "-1"
-    expect vanished.sees(process, [final]) == if is_same { "+2 1→2" } else { "+2" }
-    finish(process)
-  })
-}
-
-fn pending_fares(days: [Int]) -> List<Entry> { days.map(on => pending(on, 290, "MTA")) }
-fn posted_fares(days: [Int]) -> List<Entry> { days.map(on => posted(on, 290, "MTA")) }
-
-test "daily fares are linked by their dates, and identical ones once there are as many" {
-  with_bank(() => {
-    set_date(0)
-    process = start_uncached()
-    var dated = App { card: "a" }, redated = App { card: "b" }, twins = App { card: "c" }
-    expect dated.sees(process, pending_fares([-5, -4, -3])) == "+1 +2 +3"
-    expect dated.sees(process, posted_fares([-5, -4, -3])) == "-1 -2 -3 +4 +5 +6 1→4 2→5 3→6"
-
-    expect redated.sees(process, pending_fares([-5, -4, -3])) == "+1 +2 +3"
-    expect redated.sees(process, posted_fares([-2, -1, 0])) == "-1 -2 -3 +4 +5 +6"
-
-    expect twins.sees(process, pending_fares([-5, -5])) == "+1 +2"
-    expect twins.sees(process, []) == "-1 -2"
-    expect twins.sees(process, posted_fares([-2])) == "+3"
-    expect twins.sees(process, posted_fares([-2, -2])) == "+4 1→3 2→4"
-    finish(process)
-  })
-}
-
-fn fuel_holds() -> List<Entry> {
-  [pending(-3, 100, "SHELL OIL"), pending(-3, 17_500, "EXXON"), pending(-3, 200, "CHEVRON")]
-}
-
-fn fuel_bills() -> List<Entry> {
-  [
-    posted(-1, 4510, "SHELL OIL"),
-    posted(-1, 6200, "EXXON"),
-    posted(-1, 3000, "CHEVRON"),
-    posted(-1, -800, "SHELL OIL"),
-  ]
-}
-
-test "a hold is linked to its bill if --hold gives its amount, and the changes are the same" {
-  (options, links) = each(("--hold 100 --hold 17500", " 1→4 2→5"), ("", ""))
-  with_bank(() => {
-    var app = App {}
-    set_date(0)
-    process = start_uncached(options)
-    expect app.sees(process, fuel_holds()) == "+1 +2 +3"
-    expect app.sees(process, fuel_bills()) == "-1 -2 -3 +4 +5 +6 +7{links}"
-    finish(process)
-  })
-}
-
-test "a restart with other holds undoes no link, and makes new ones only once something changes" {
-  with_bank(() => {
-    var app = App {}
-    set_date(0)
-    first_run = start_uncached("--hold 17500")
-    _ = app.sees(first_run, fuel_holds())
-    var absent = copy app
-    expect app.sees(first_run, fuel_bills()) == "-1 -2 -3 +4 +5 +6 +7 2→5"
-    finish(first_run)
-
-    second_run = start_uncached("--hold 100")
-    expect app.sees(second_run, fuel_bills()) == ""
-    later = fuel_bills() + [posted(-3, 17_500, "EXXON")]
-    expect app.sees(second_run, later) == "+8 1→4"
-    expect absent.sees(second_run, later) == "-1 -2 -3 +4 +5 +6 +7 +8 1→4 2→5"
-    finish(second_run)
-  })
-}
-
-// The last build without links wrote this. Id 3 came with the purchases, and id 4 after they went.
-const file_before_links = `{"card":"visa","as_of":"2027-01-09T13:56:30.448224Z",`
-  + `"full_as_of":"2027-01-09T13:56:30.415321Z","log":[{"type":"added","id":1,"entry":`
-  + `{"date":"2027-01-04","amount":2000,"merchant":"DINER","status":"pending"}},`
-  + `{"type":"added","id":2,"entry":`
-  + `{"date":"2027-01-04","amount":450,"merchant":"CAFE","status":"pending"}},`
-  + `{"type":"added","id":3,"entry":`
-  + `{"date":"2027-01-05","amount":450,"merchant":"Cafe","status":"posted"}},`
-  + `{"type":"removed","id":1},{"type":"removed","id":2},{"type":"added","id":4,"entry":`
-  + `{"date":"2027-01-06","amount":2400,"merchant":"Diner","status":"posted"}}],"next_id":5,`
-  + `"checksums":[[3,"642cac5ff9f55a79"],[5,"18e0858ee05e987e"],[6,"39874edbd1403555"]]}`
-
-test "a card's file and cursor from before links still work, and what they hold is linked" {
-  with_bank(() => {
-    expect run_command("state") == CommandResult {}
-    write_file("state/cards/visa.json", file_before_links)
-    (cafe, diner) = (posted(-54, 450, "Cafe"), posted(-53, 2400, "Diner"))
-    var app = App { cursor: "6-39874edbd1403555", held: Map.of_pairs([(3, cafe), (4, diner)]) }
-
-    set_date(0)
-    process = start_uncached()
-    expect app.sees(process, [cafe, diner]) == ""
-    expect app.sees(process, [cafe, diner, posted(0, 900, "Books")]) == "+5 1→4"
-    finish(process)
-  })
-}
-
-test "apps that share a download each get the links for their own cursor" {
-  with_bank(() => {
-    var early = App { name: "early" }, late = App { name: "late" }
-    set_date(0)
-    process = start_uncached("--hold 100 --hold 17500")
-    _ = early.sees(process, fuel_holds()[..1])
-    _ = late.sees(process, fuel_holds())
-
-    Peers.cards["visa"] = fuel_bills()
-    Peers.slow_cards.add("visa")
-    var apps = [early, late, App { name: "new" }]
-    process.type_text(apps.map(app => app.request()).join(""))
-    finish(process)
-    for at, answer in answers_in(process.stdout())[2..] {
-      :current(update) = answer else panic("not current: {process.stdout()}")
-      apps[at].apply(update)
-    }
-
-    expect apps.all(app => app.holds(fuel_bills()))
-    expect apps.map(app => app.links.map(link => link.pending)) == [[1], [1, 2], []]
-  })
-}
-
-// ## Full downloads
-
-test "a charge that was moved and one that was listed late are put right after a week" {
-  with_bank(() => {
-    set_date(0)
-    var app = App {}
-    Peers.cards["visa"] = [posted(-20, 8000, "Hotel")]
-    first_run = start_uncached()
-    expect app.ask(first_run) is :current(_) and app.held.keys() == [1]
-
-    (hotel, florist) = (posted(-10, 8000, "Hotel"), posted(-30, 3000, "Florist"))
-    Peers.cards["visa"] = [hotel, florist]
-    wait(24h)
-    expect app.ask(first_run) is :current(update)
-      and update.changes == [:added(Row { id: 2, entry: hotel })]
-    expect was_asked_from(-14)
-    finish(first_run)
-
-    second_run = start_uncached()
-    wait(144h)
-    Peers.script = [Reply.not_found.response()]
-    expect app.ask(second_run) is :stale(update) and update.changes.is_empty()
-    expect was_asked_from(-83)
-
-    expect app.ask(second_run) is :current(update)
-      and update.changes == [:removed(Removal { id: 1 }), :added(Row { id: 3, entry: florist })]
-    expect was_asked_from(-83)
-
-    expect app.ask(second_run) is :current(_) and was_asked_from(-7)
-    finish(second_run)
-  })
-}
-
-test "--full-every says which downloads are full, across restarts, and never starts one" {
-  (option, first_days) = each(
-    ("0s", [-89, -89, -89, -89]),
-    ("90m", [-89, -13, -89, -13]),
-    ("168h", [-89, -13, -13, -13]),
-  )
-  with_bank(() => {
-    Peers.cards["visa"] = []
-    for earlier, first in first_days {
-      for _ in 0..2 {
-        expect run_command("state --full-every {option}", input: App {}.request()).exit_code == 0
-        expect was_asked_from(first) and Peers.requests.size == earlier + 1
-      }
-
-      wait(1h)
-    }
-  })
-}
-
-test "a card's file from before full downloads is still read, and its next download is full" {
-  with_bank(() => {
-    expect run_command("state") == CommandResult {}
-    write_file("state/cards/visa.json", `{"card":"visa","as_of":"` + "{Clock.now()}" + `"}`)
-    var app = App {}
-    Peers.cards["visa"] = monday()
-    expect app.refresh().is_empty() and Peers.requests.is_empty()
-
-    for first in [-89, -13] {
-      wait(1h)
-      _ = app.refresh()
-      expect was_asked_from(first) and app.holds(monday())
-    }
-  })
-}
-
-type Gap = Int where 0 <= it <= 10
-
-// What the bank does to its books. Ages are in days, and it changes its oldest listing.
-type Revision = nothing | list_late(Age) | redate(Age) | reprice | withdraw
-
-// The bank revises, some days pass, and the app asks.
-data Round { revision: Revision, days: Gap, is_refused: Bool }
-type Rounds = List<Round> where it.size <= 6
-
-fn revise(edit listed: List<Entry>, revision: Revision, today: Int) {
-  match revision {
-    :list_late(age) => listed.push(posted(today - age, 3000, "Florist"))
-    _ if listed.is_empty() => {}
-    :nothing => {}
-    :redate(age) => listed[0].date = day(today - age)
-    :reprice => listed[0].amount += 1
-    :withdraw => _ = listed.remove(0)
-  }
-}
-
-test "whatever the bank revises, a week later the app has just what it lists" (rounds: Rounds) {
-  set_time_limit(120s)
-  with_bank(() => {
-    var app = App {}, today = 1, revised_on = 1
-    var listed: List<Entry> = [posted(-20, 8000, "Hotel"), posted(-70, 9900, "Gym")]
-    Peers.cards["visa"] = listed
-    _ = app.refresh()
-
-    for round in rounds + List.filled(2, Round { revision: :nothing, days: 4, is_refused: false }) {
-      revise(edit listed, round.revision, today)
-      if listed != Peers.cards["visa"] { revised_on = today }
-      Peers.cards["visa"] = listed
-      move_clock(24h * round.days + 5m)
-      today += round.days
-
-      if round.is_refused {
-        Peers.script = [Reply.not_found.response()]
-        saved = read_file("state/cards/visa.json")
-        expect run_command("state", input: app.request()).exit_code == 1
-        expect read_file("state/cards/visa.json") == saved
-        continue
-      }
-
-      _ = app.refresh()
-      if today - revised_on >= 7 {
-        expect since(day(today - 90), app.held.values()) == since(day(today - 90), listed)
-      }
-    }
-  })
-}
-
-fn since(first: time.Date, entries: [Entry]) -> List<Text> {
-  entries.filter(entry => entry.date >= first).map(entry => json.encode(entry)).sorted()
-}
-
-// ## Days that the bank no longer keeps
-
-test "purchases that have aged out of the bank's list stay, and don't lengthen downloads" {
-  refuses = each(false, true)
-  with_bank(() => {
-    var app = App {}
-    process = start_command("state")
-    set_date(-80)
-    (hotel, garage) = (posted(-92, 8000, "Hotel"), pending(-91, 3000, "Garage"))
-    cafe = posted(-85, 450, "Cafe")
-    expect app.sees(process, [hotel, garage, cafe]) == "+1 +2 +3"
-
-    set_date(0)
-    Peers.first_kept = day(-90)
-    Peers.refuses_old_days = refuses
-    listed: List<Entry> = [cafe, posted(-1, 700, "Bakery")]
-    expect app.sees(process, listed) == "+4" and was_asked_from(-90)
-    wait(10m)
-    expect app.sees(process, listed) == "" and was_asked_from(-14)
-    finish(process)
-  })
-}
-
-test "a purchase that's been pending for nearly the whole history takes no download past it" {
-  with_bank(() => {
-    Peers.first_kept = day(-90)
-    Peers.refuses_old_days = true
-    var app = App {}
-    set_date(0)
-    process = start_uncached()
-    for told in ["+1", ""] {
-      expect app.sees(process, [pending(-85, 3000, "Garage")]) == told and was_asked_from(-90)
-    }
-
-    finish(process)
-  })
-}
-
-test "one download with a clock that's a year slow loses nothing in the next" {
-  with_bank(() => {
-    var app = App {}
-    process = start_command("state")
-    set_date(-10)
-    expect app.sees(process, [posted(-96, 8000, "Hotel"), posted(-91, 450, "Cafe")]) == "+1 +2"
-    for today in [-365, 0] {
-      set_date(today)
-      expect app.sees(process, []) == ""
-    }
-
-    finish(process)
-  })
-}
-
-test "a download that waits past midnight doesn't ask for the day that has just aged out" {
-  refuses = each(false, true)
-  with_bank(() => {
-    var app = App {}
-    set_date(0)
-    process = start_uncached("--full-every 0s")
-    listed = [posted(-90, 8000, "Hotel")] + monday()
-    expect app.sees(process, listed) == "+1 +2 +3 +4 +5 +6"
-
-    move_clock(day(1).start_of_day() - 1m - Clock.now())
-    Peers.script = [pause_for(300)]
-    Peers.first_kept = day(-89)
-    Peers.refuses_old_days = refuses
-    expect app.sees(process, listed) == "" and was_asked_from(-89)
-    finish(process)
-  })
-}
-
-test "a download that can't be finished in a day fails, and wastes no turn on a day that's gone" {
-  with_bank(() => {
-    process = start_command("state --requests 1 --per 24h")
-    process.type_text(requests_for_new_cards(["a"]))
-    process.close_input()
-    expect process.wait_for_exit(73h) == 1
-    expect answers_in(process.stdout()) is [:stale(update)]
-      and update.problem == "the download couldn't be finished within a day"
-    expect Peers.requests.size == 3 and Peers.requests[2] - Peers.requests[0] < 49h
-    expect Peers.longest_reach == 90
-  })
-}
-
-// Each of these makes a download wait, and then go on.
-type DelayingReply = Reply where it is :slow_error | :pause | :broken_connection
-type DelayingReplies = List<DelayingReply> where it.size <= 2
-type Seconds = Int where 0 <= it <= 200
-
-// After some days, an app asks shortly before midnight.
-data Visit { days: Age, seconds_left: Seconds, replies: DelayingReplies }
-type Visits = List<Visit> where it.size <= 3
-
-test "whatever the options and the waits, no request goes back past the history" (
-  history: Age,
-  overlap: Age,
-  visits: Visits,
-) {
-  set_time_limit(120s)
-  with_bank(() => {
-    var app = App {}, today = 1
-    Peers.cards["visa"] = [pending(1, 100, "FUEL"), pending(-30, 100, "FUEL")] + monday()
-    options = "--history-days {history + 1} --overlap-days {overlap + 1} --requests 3"
-    process = start_command("state {options}")
-    for visit in visits {
-      today += visit.days + 2
-      move_clock(day(today).start_of_day() - 1s * visit.seconds_left - Clock.now())
-      Peers.script = visit.replies.map(reply => reply.response())
-      expect app.ask(process) is :current(update)
-        and not update.changes.any(change => change is :removed(_))
-    }
-
-    expect Peers.longest_reach <= history + 1
-    finish(process)
-  })
-}
-
-// ## Failing cards
-
-test "a closed card is tried once in each --fresh-for, and other cards go on" {
-  (options, requests_for_closed) = each(("", 1), ("--fresh-for 0s", 3))
-  with_bank(() => {
-    var closed = App { card: "closed" }, other = App {}
-    Peers.cards["visa"] = []
-    process = start_command("state {options}")
-    refused = Answer.stale(Update {
-      app: "penny",
-      card: "closed",
-      problem: "the bank answered page 1 with status 404",
-      as_of: none,
-      after: "0",
-      cursor: "0",
-      changes: [],
-    })
-
-    expect closed.ask(process) == refused
-    wait(1m)
-    expect closed.ask(process) == refused
-    wait(1m)
-    expect other.ask(process) is :current(_)
-    wait(2m)
-    expect closed.ask(process) == refused and Peers.requests.size == requests_for_closed + 1
-
-    wait(2m)
-    Peers.cards["closed"] = monday()
-    expect closed.ask(process) is :current(_) and closed.holds(monday())
-    finish(process)
-  })
-}
-
-type FailingReply = Reply where it is :not_found | :slow_error | :unreadable | :miscounted
-
-// All that the bank says during one download, which then fails.
-fn until_it_fails(reply: FailingReply) -> List<FakeResponse> {
-  times = match reply {
-    :slow_error => 4
-    :miscounted => 2
-    else => 1
-  }
-
-  List.filled(times, reply.response())
-}
-
-// Some minutes pass, and a new app asks.
-data Attempt { minutes: Minutes, trouble: FailingReply? }
-type Attempts = List<Attempt> where it.size <= 8
-
-test "however a download fails, its answer stands for just --fresh-for" (attempts: Attempts) {
-  set_time_limit(120s)
-  with_bank(() => {
-    Peers.cards["visa"] = monday()
-    var first = App {}
-    _ = first.refresh()
-    wait(1h)
-
-    process = start_command("state --fresh-for 3m")
-    var standing: Answer? = none, age = 0
-    for attempt in attempts {
-      wait(1m * attempt.minutes, jumps: 1)
-      age += attempt.minutes
-      Peers.script = attempt.trouble.map(reply => until_it_fails(reply)) else []
-      (requests, began) = (Peers.requests.size, Clock.now())
-      var app = App {}
-      answer = app.ask(process)
-      expect app.holds(monday())
-
-      if standing is some(earlier) and age < 3 {
-        expect answer == earlier and Peers.requests.size == requests and Clock.now() - began < 1s
-      } else {
-        expect Peers.requests.size > requests
-          and (answer is :current(_)) == (attempt.trouble is none)
-        standing = answer
-        age = 0
-      }
-    }
-
-    finish(process)
-  })
-}
-
-test "closed cards are answered at once, however many apps ask and whoever has the bank" {
-  with_bank(() => {
-    process = start_command("state --downloads 1")
-    input = List.filled_by(30, n => App { name: "app-{n}", card: "closed-{n % 10}" }.request())
-    process.type_text(input.join(""))
-    wait(10s)
-
-    Peers.script = [pause_for(120)]
-    process.type_text(requests_for_new_cards(["a"]))
-    for round in 2..=4 {
-      wait(10s)
-      process.type_text(input.join(""))
-      wait(1s)
-      expect answers_in(process.stdout()).count(answer => answer is :stale(_)) == 30 * round
-    }
-
-    expect Peers.requests.size == 10 + 1
-    wait(2m)
-    finish(process)
-  })
-}
-
-test "a failed card still refuses an unknown cursor and a damaged file, whatever the date" {
-  with_bank(() => {
-    var app = App {}, lost = App { cursor: "1-0000000000000000" }
-    process = start_command("state")
-    expect app.ask(process) is :stale(_)
-
-    move_clock(each(24h, -24h))
-    expect lost.ask(process) is :unknown_cursor(_) and app.ask(process) is :stale(_)
-    write_file("state/cards/visa.json", "[")
-    expect app.ask(process) is :unavailable(_) and Peers.requests.size == 1
-    finish(process)
-  })
-}
-
-test "a card that was unavailable is tried again at once" {
-  with_bank(() => {
-    var app = App {}
-    Peers.cards["visa"] = []
-    Peers.slow_cards.add("visa")
-    process = start_command("state")
-    process.type_text(app.request())
-    wait(1s)
-    set_disk_fault(:full)
-    wait(10s)
-    expect answers_in(process.stdout()) is [:unavailable(_)]
-
-    set_disk_fault(:ok)
-    expect app.ask(process) is :current(_) and Peers.requests.size == 2
-    finish(process)
-  })
-}
 
 // ## Several things at once
 
