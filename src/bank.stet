@@ -7,8 +7,9 @@ import ./failures { Failures }
 import ./feed { Card }
 import ./pace { Pace, back_off, give_up_if_paused, time_limit }
 import ./pages { Days, Download, Flaw, Page }
+import ./schedule { Schedule }
 
-pub type Bank { api: web.Client, pub readonly pace: Pace, history_days: Int }
+pub type Bank { api: web.Client, pub readonly pace: Pace }
 
 // Why there's no complete download, in words that an app may be shown.
 pub data Incomplete { problem: Text }
@@ -17,22 +18,23 @@ pub data Incomplete { problem: Text }
 pub data AgedOut {}
 
 const tries_per_page = 4
-pub const tries_per_download = 3
+const readings_per_list = 3
 
 // The client mustn't retry by itself, since each try needs a turn.
-pub fn Bank.new(take api: web.Client, take pace: Pace, history_days: Int) -> Bank {
-  Bank { api: web.Client { ..api, timeout: time_limit, retry: none }, pace, history_days }
+pub fn Bank.new(take api: web.Client, take pace: Pace) -> Bank {
+  Bank { api: web.Client { ..api, timeout: time_limit, retry: none }, pace }
 }
 
-// Starts again from the first page if the list changes while it's being read.
-pub fn Bank.download(self, card: Card, days: Days) -> Download {
+// Starts again from the first page if the list changes while it's being read. Fails with AgedOut
+// rather than ask for a day that has left the schedule's history.
+pub fn Bank.download(self, card: Card, days: Days, schedule: Schedule) -> Download {
   // The bank is only asked about this card and these days.
   claim before web.Client.send(_, path, _) {
     any number: Int { path == address(card, days, number) }
   }
 
-  claim before Bank.request(_, asked_card, asked_days, _) {
-    asked_card == card and asked_days == days
+  claim before Bank.request(_, asked_card, asked_days, _, given) {
+    asked_card == card and asked_days == days and given == schedule
   }
 
   // The result is one whole reading of the list, whose pages all came from the bank.
@@ -42,13 +44,13 @@ pub fn Bank.download(self, card: Card, days: Days) -> Download {
 
   claim if succeeds {
     every at, kept in result.pages {
-      any Bank.page(_, _, _, number) returned page { number == at + 1 and page == kept }
+      any Bank.page(_, _, _, number, _) returned page { number == at + 1 and page == kept }
     }
   }
 
-  var retries = backoff.Backoff.new(max_attempts: tries_per_download, first_delay: 1s)
+  var retries = backoff.Backoff.new(max_attempts: readings_per_list, first_delay: 1s)
   loop {
-    return pages.download(days, number => @page(card, days, number)) catch Flaw(flaw) {
+    return pages.download(days, number => @page(card, days, number, schedule)) catch Flaw(flaw) {
       if flaw is :moved and back_off(edit retries) { continue }
       fail Incomplete { problem: flaw.message }
     }
@@ -56,8 +58,8 @@ pub fn Bank.download(self, card: Card, days: Days) -> Download {
 }
 
 // A page that fails is asked for again by itself, since requests are too few to waste.
-fn Bank.page(self, card: Card, days: Days, number: Int) -> Page {
-  claim before Bank.request(_, _, _, asked) { asked == number }
+fn Bank.page(self, card: Card, days: Days, number: Int, schedule: Schedule) -> Page {
+  claim before Bank.request(_, _, _, asked, _) { asked == number }
 
   // A page is what the bank's latest response said, and that was a whole one with status 200.
   claim if succeeds {
@@ -70,7 +72,7 @@ fn Bank.page(self, card: Card, days: Days, number: Int) -> Page {
 
   var retries = backoff.Backoff.new(max_attempts: tries_per_page, first_delay: 1s)
   loop {
-    response = @request(card, days, number) else {
+    response = @request(card, days, number, schedule) else {
       if back_off(edit retries) { continue }
       fail Incomplete { problem: "the bank didn't send page {number}" }
     }
@@ -88,7 +90,7 @@ fn Bank.page(self, card: Card, days: Days, number: Int) -> Page {
 }
 
 // Returns none if no response came, or a page broke off.
-fn Bank.request(self, card: Card, days: Days, number: Int) -> web.Response? {
+fn Bank.request(self, card: Card, days: Days, number: Int, schedule: Schedule) -> web.Response? {
   claim before web.Client.send(_, _, _) { Pace.take_turn returned _ }
   claim before Pace.end_turn(_, _) { web.Client.send returned _ }
   claim web.Client.send.calls.size <= 1
@@ -110,10 +112,11 @@ fn Bank.request(self, card: Card, days: Days, number: Int) -> web.Response? {
   }
 
   // The days are checked once the wait for a turn is over, however long that took.
-  claim before Bank.is_in_history(_, _) { Pace.take_turn returned _ }
+  claim before may_ask_for(_, _) { Pace.take_turn returned _ }
   claim before web.Client.send(_, _, _) {
-    last Bank.is_in_history(_, checked) returned true
+    last may_ask_for(checked, given) returned true
       and checked == days
+      and given == schedule
       and Pace.take_turn.calls.size == 1
   }
 
@@ -121,7 +124,7 @@ fn Bank.request(self, card: Card, days: Days, number: Int) -> web.Response? {
   claim web.Client.send never called or Pace.give_back never called
 
   turn = @pace.take_turn()
-  if not @is_in_history(days) {
+  if not may_ask_for(days, schedule) {
     @pace.give_back(turn)
     fail AgedOut {}
   }
@@ -141,11 +144,11 @@ fn Bank.request(self, card: Card, days: Days, number: Int) -> web.Response? {
   if take sent is :response(response) and not is_broken_page(response) { response } else { none }
 }
 
-fn Bank.is_in_history(self, days: Days) -> Bool {
+fn may_ask_for(days: Days, schedule: Schedule) -> Bool {
   claim last Clock.now returned now
-    and result == (time.days_between(days.first, time.date(now)) <= @history_days)
+    and result == (time.days_between(days.first, time.date(now)) <= schedule.history_days)
 
-  time.days_between(days.first, time.date(Clock.now())) <= @history_days
+  days.first >= schedule.earliest_day(Clock.now())
 }
 
 // A page with no length ends when the connection closes, so only its JSON shows if it's whole.

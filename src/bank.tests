@@ -22,13 +22,12 @@ fn page_of(total: Size, amount: Int) -> web.SendResult {
 // Returns the amounts that were downloaded, or else the problem, and the number of requests.
 fn download_from(take replies: List<web.SendResult>) -> (Text, Int) {
   var http = web.FakeHttp { replies }
-  bank = Bank(
-    web.Client { site: web.site("https://bank.example") },
-    Pace { limit, file: "requests" },
-    90,
-  )
+  bank =
+    Bank(web.Client { site: web.site("https://bank.example") }, Pace { limit, file: "requests" })
+  schedule = Schedule { fresh_for: 5m, full_every: 168h, history_days: 90, overlap_days: 14 }
+  days = Days { first: day(1), last: day(31) }
   outcome = with Http = edit http {
-    "{bank.download("visa", Days { first: day(1), last: day(31) }).entries.map(e => e.amount)}" catch Incomplete(e) {
+    "{bank.download("visa", days, schedule).entries.map(e => e.amount)}" catch Incomplete(e) {
       e.problem
     }
   }

@@ -60,7 +60,7 @@ fn main() -> u8 {
   Options { fresh_for, full_every, history_days, overlap_days, .. } = options
   limit = rate_limit.WindowLimit { n: options.requests, per: options.per }
   all_current = Worker {
-    bank: Bank(api, Pace { limit, file: feeds.requests_file() }, history_days),
+    bank: Bank(api, Pace { limit, file: feeds.requests_file() }),
     store: feeds,
     schedule: Schedule { fresh_for, full_every, history_days, overlap_days },
     max_downloads: options.downloads,

@@ -8,7 +8,7 @@ import queue
 import semaphore
 import tasks
 import ./allowance { Allowance, Turns }
-import ./bank { AgedOut, Bank, Incomplete, tries_per_download }
+import ./bank { AgedOut, Bank, Incomplete }
 import ./entry { Entry }
 import ./failures { Failures, RecentFailures }
 import ./feed { Card, Feed }
@@ -302,8 +302,9 @@ fn Worker.download(self, card: Card) -> Outcome {
   // The bank is asked about this card, from early enough for each pending purchase in its
   // history. Those are also the days that are recorded, and in that feed.
   claim before Store.load(_, loaded) { loaded == card }
-  claim before Bank.download(_, asked, days) {
+  claim before Bank.download(_, asked, days, given) {
     asked == card
+      and given == @schedule
       and last Store.load returned seen
       and last Schedule.days_to_download(_, _, now) returned _
       and @schedule.reaches_every_pending(days, seen, now)
@@ -369,7 +370,7 @@ fn Worker.download(self, card: Card) -> Outcome {
   }
 
   claim if succeeds {
-    after Bank.download(_, _, _) failed Incomplete(_) { Failures.add(card) called }
+    after Bank.download(_, _, _, _) failed Incomplete(_) { Failures.add(card) called }
   }
 
   // No app hears of a change that hasn't been saved.
@@ -391,12 +392,15 @@ fn Worker.download(self, card: Card) -> Outcome {
   :current(source)
 }
 
+// How many times a download may begin, if midnight keeps taking its first day out of the history.
+const starts_per_download = 3
+
 // Returns a complete download, and when it began. One that outlasts its first day begins again.
 fn Worker.fetch(self, card: Card, source: Feed) -> (Download, Moment) {
-  for _ in 0..tries_per_download {
+  for _ in 0..starts_per_download {
     began = Clock.now()
     days = @schedule.days_to_download(source, began)
-    return (@bank.download(card, days) catch AgedOut(_) { continue }, began)
+    return (@bank.download(card, days, @schedule) catch AgedOut(_) { continue }, began)
   }
 
   fail Incomplete { problem: "the download couldn't be finished within a day" }
