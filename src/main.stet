@@ -8,13 +8,14 @@ import rate_limit
 import web
 import ./bank { Bank }
 import ./pace { Pace }
+import ./refresh { Refresher }
 import ./schedule { DayCount, Schedule }
 import ./store { StoreError }
 import ./worker { OutputLost, Worker }
 
 // There's no way around the claims on these two functions.
 claim never uses network except [Bank.request]
-claim never uses store.Store.save except [Worker.download]
+claim never uses store.Store.save except [Refresher.download_and_save]
 
 // Reads requests for card activity from standard input, and prints the changes for each.
 data Options {
@@ -59,13 +60,17 @@ fn main() -> u8 {
 
   Options { fresh_for, full_every, history_days, overlap_days, .. } = options
   limit = rate_limit.WindowLimit { n: options.requests, per: options.per }
-  all_current = Worker {
+  refresher = Refresher {
     bank: Bank(api, Pace { limit, file: feeds.requests_file() }),
     store: feeds,
     schedule: Schedule { fresh_for, full_every, history_days, overlap_days },
+    holds: options.holds.map(amount => Int(amount)),
+  }
+
+  all_current = Worker {
+    refresher,
     max_downloads: options.downloads,
     wait_out: options.wait_out,
-    holds: options.holds.map(amount => Int(amount)),
   }.run() catch e {
     return match e {
       OutputLost(lost) => io.report(3, "statement-feed: answers were lost: {lost.cause}")
