@@ -3,7 +3,7 @@ import backoff
 import time
 import web
 import ./allowance { Turns }
-import ./failures { Failures }
+import ./cooldowns { Cooldowns }
 import ./feed { Card }
 import ./pace { Pace, back_off, give_up_if_paused, time_limit }
 import ./pages { Days, Download, Flaw, Page }
@@ -106,7 +106,7 @@ fn Bank.request(self, card: Card, days: Days, number: Int, schedule: Schedule) -
     }
   }
 
-  // A card is only held back by a response to its own request.
+  // A card only gets a cooldown from a response to its own request.
   claim before Bank.obey(_, refused, response) {
     refused == card and last web.Client.send returned :response(came) and identical(came, response)
   }
@@ -165,14 +165,14 @@ fn address(card: Card, days: Days, number: Int) -> Url {
 // Returns whether the response asked for a pause. If it didn't say for how long, it's for a whole
 // period.
 fn Bank.obey(self, card: Card, response: web.Response) -> Bool {
-  // The card is held back just if its own pause is long, even if that then can't be saved.
+  // The card gets a cooldown just if its own pause is long, even if that then can't be saved.
   claim before Pace.pause(_, length) {
     last Turns.is_long(asked) returned is_long
       and asked == length
-      and if is_long { Failures.add_refusal(card, length) called }
+      and if is_long { Cooldowns.begin_after_refusal(card, length) called }
   }
 
-  claim before Failures.add_refusal(refused, length, _) {
+  claim before Cooldowns.begin_after_refusal(refused, length, _) {
     refused == card
       and response.status is 429 | 503
       and last Turns.is_long(asked) returned true
@@ -184,7 +184,10 @@ fn Bank.obey(self, card: Card, response: web.Response) -> Bool {
   if not is_pause { return false }
 
   length = asked_for else @pace.limit.per
-  if Turns.is_long(length) { Failures.add_refusal(card, length, Clock.monotonic()) }
+  if Turns.is_long(length) {
+    Cooldowns.begin_after_refusal(card, length, Clock.monotonic())
+  }
+
   @pace.pause(length)
   true
 }

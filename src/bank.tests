@@ -3,14 +3,14 @@ import rate_limit
 import semaphore
 import system { FakeDisk, FakeLog }
 import ./allowance { Allowance }
-import ./failures { RecentFailures }
+import ./cooldowns { CardCooldowns }
 import ./pace { NextInLine }
 import ./samples { day, posted }
 
 const limit = rate_limit.WindowLimit { n: 100, per: 1s }
 
 with Turns = Allowance(limit),
-  Failures = RecentFailures(5m),
+  Cooldowns = CardCooldowns(5m),
   NextInLine = semaphore.Semaphore.new(1),
   Fs, Disk, FileInfo, FileControl = FakeDisk.new(),
   Log = FakeLog.new()

@@ -10,7 +10,7 @@ pub Request is Json
 
 pub type Answer =
   | current(Update)
-  | stale(Update)            // The download failed, so this is as of the one before.
+  | stale(Update)            // A failure or a long pause left the feed as it was last saved.
   | unknown_cursor(Refusal)  // The app has to drop what it holds, and ask with no cursor.
   | unavailable(Refusal)
   | invalid(BadLine)

@@ -4,7 +4,7 @@ import tasks
 import ./allowance { Turns }
 import ./bank { AgedOut, Bank, Incomplete }
 import ./entry { Entry }
-import ./failures { Failures }
+import ./cooldowns { Cooldowns }
 import ./feed { Card, Feed }
 import ./messages { Answer, Request }
 import ./pace { LongPause }
@@ -89,14 +89,14 @@ fn Refresher.load_or_download(
 
   // A card that has just failed or been refused is answered without the bank or the line.
   claim before Refresher.download_and_save(_, _) {
-    last Failures.problem(asked, _) returned none and asked == card
+    last Cooldowns.problem(asked, _) returned none and asked == card
   }
 
-  claim if succeeds and last Failures.problem returned some(_) { result is some(:stale(_, _)) }
+  claim if succeeds and last Cooldowns.problem returned some(_) { result is some(:stale(_, _)) }
 
-  // Only a download begins a wait, so the answers during one don't lengthen it.
-  claim before Failures.add_refusal(refused, _, _) { refused == card }
-  claim before Failures.add(failing, _, _) {
+  // Only a download begins a cooldown, so the answers during one don't lengthen it.
+  claim before Cooldowns.begin_after_refusal(refused, _, _) { refused == card }
+  claim before Cooldowns.begin_after_failure(failing, _, _) {
     failing == card and Refresher.download_within_history failed Incomplete(_)
   }
 
@@ -114,10 +114,10 @@ fn Refresher.load_or_download(
     result is some(:stale(_, problem))
       and problem == "the bank asked for a pause"
       and Store.save never called
-      and Failures.add never called
+      and Cooldowns.begin_after_failure never called
   }
 
-  if Failures.problem(card, Clock.monotonic()) is some(problem) {
+  if Cooldowns.problem(card, Clock.monotonic()) is some(problem) {
     return :stale(@store.load(card), problem)
   }
 
@@ -133,7 +133,7 @@ fn Refresher.load_or_download(
       @download_and_save(card)
     })
   } catch LongPause(_) {
-    :stale(@store.load(card), failures.paused)
+    :stale(@store.load(card), cooldowns.paused)
   }
 }
 
@@ -226,11 +226,15 @@ fn Refresher.download_and_save(self, card: Card) -> Outcome {
   }
 
   claim if succeeds {
-    after Refresher.download_within_history(_, _, _) failed _ { Failures.add(card) called }
+    after Refresher.download_within_history(_, _, _) failed _ {
+      Cooldowns.begin_after_failure(card) called
+    }
   }
 
   claim if succeeds {
-    after Bank.download(_, _, _, _) failed Incomplete(_) { Failures.add(card) called }
+    after Bank.download(_, _, _, _) failed Incomplete(_) {
+      Cooldowns.begin_after_failure(card) called
+    }
   }
 
   // No app hears of a change that hasn't been saved.
@@ -241,7 +245,7 @@ fn Refresher.download_and_save(self, card: Card) -> Outcome {
   var source = @store.load(card)
   (complete, began) = @download_within_history(card, source) catch Incomplete(e) {
     if tasks.cancel_reason() is some(reason) { fail reason }
-    Failures.add(card, e.problem, Clock.monotonic())
+    Cooldowns.begin_after_failure(card, e.problem, Clock.monotonic())
     Log.line("card {card}: {e.problem}")
     return :stale(source, e.problem)
   }

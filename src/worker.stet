@@ -11,7 +11,7 @@ import semaphore
 import tasks
 import ./allowance { Allowance, Turns }
 import ./bank { Bank }
-import ./failures { Failures, RecentFailures }
+import ./cooldowns { Cooldowns, CardCooldowns }
 import ./feed { Card }
 import ./messages { Answer, BadLine, Request }
 import ./pace { NextInLine }
@@ -63,14 +63,14 @@ fn line_up(card: Card, since: MonotonicTime) {
 
 // Returns, once the input has ended and all of it is answered, whether every answer was current.
 pub fn Worker.run(self) -> Bool {
-  claim never uses Failures.add except [Refresher.download_and_save]
-  claim never uses Failures.add_refusal except [Bank.obey]
+  claim never uses Cooldowns.begin_after_failure except [Refresher.download_and_save]
+  claim never uses Cooldowns.begin_after_refusal except [Bank.obey]
   claim never uses Bank.obey except [Refresher.download_and_save]
   claim never uses Turns.forget except [pace.Pace.give_back]
   claim never uses pace.Pace.give_back except [Bank.request]
 
   with Requests = SharedRequests { waiting: Waiting() },
-      Failures = RecentFailures(@refresher.schedule.fresh_for),
+      Cooldowns = CardCooldowns(@refresher.schedule.fresh_for),
       Downloads = semaphore.Semaphore.new(@max_downloads),
       Turns = Allowance(@refresher.bank.pace.limit, @wait_out),
       NextInLine = semaphore.Semaphore.new(1),
