@@ -1,6 +1,8 @@
-// Which requests count against the bank's allowance, in this run. The bank counts a request when it
-// arrives, which may be at any time until it ends. So here it counts from its turn until one period
-// after it ends.
+// When a request may go to the bank in this run: within the allowance, and outside any pause that
+// the bank asked for. It also knows which pauses are long, and wakes the tasks that they cut short.
+//
+// The bank counts a request when it arrives, which may be at any time until it ends. So here it
+// counts from its turn until one period after it ends.
 import rate_limit { WindowLimit }
 import tasks
 
@@ -25,10 +27,10 @@ pub type Allowance {
   counting: Map<TurnId, MonotonicTime> = Map(),
   next_id: TurnId = 0,
   paused_until: MonotonicTime = MonotonicTime.distant_past(),
-  long_until: MonotonicTime? = none,  // When the latest long pause stops being long.
+  long_pause_end: MonotonicTime? = none,  // The end of the latest pause that began as a long one.
 }
   claim every id, _ in @counting { id < @next_id }
-  claim if @wait_out is some(longest) { longest >= 0s } else { @long_until is none }
+  claim if @wait_out is some(longest) { longest >= 0s } else { @long_pause_end is none }
 
 pub type TurnId = Int
 
@@ -122,8 +124,8 @@ pub fn Allowance.pause_until(edit self, end: MonotonicTime, now: MonotonicTime) 
 
   if end <= @paused_until { return }
   @paused_until = end
-  if @wait_out is some(longest) and end - now > longest {
-    @long_until = end - longest
+  if exceeds(end - now, @wait_out) {
+    @long_pause_end = end
     long_pause_began.wake_all()
   }
 }
@@ -131,8 +133,11 @@ pub fn Allowance.pause_until(edit self, end: MonotonicTime, now: MonotonicTime) 
 pub fn Allowance.pause_end(self) -> MonotonicTime { @paused_until }
 
 // Whether a pause of this length is long when it begins.
-pub fn Allowance.is_long(self, length: Duration) -> Bool {
-  @wait_out is some(longest) and length > longest
+pub fn Allowance.is_long(self, length: Duration) -> Bool { exceeds(length, @wait_out) }
+
+// The test of a long pause: more is left of it than answers wait out.
+fn exceeds(left: Duration, wait_out: Duration?) -> Bool {
+  wait_out is some(longest) and left > longest
 }
 
 // Whether a pause has been long at any time since a wait for the bank began. It isn't enough to ask
@@ -140,5 +145,5 @@ pub fn Allowance.is_long(self, length: Duration) -> Bool {
 pub fn Allowance.cuts_short(self, since: MonotonicTime) -> Bool {
   claim if @wait_out is none { not result }
 
-  @long_until is some(until) and since < until
+  @long_pause_end is some(end) and exceeds(end - since, @wait_out)
 }
