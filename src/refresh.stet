@@ -3,8 +3,8 @@ import semaphore
 import tasks
 import ./allowance { Turns }
 import ./bank { AgedOut, Bank, Incomplete }
-import ./entry { Entry }
 import ./cooldowns { Cooldowns }
+import ./entry { Entry }
 import ./feed { Card, Feed }
 import ./messages { Answer, Request }
 import ./pace { LongPause }
@@ -150,6 +150,7 @@ fn Refresher.fresh_feed(self, card: Card) -> Feed? {
   if @schedule.is_fresh(source, Clock.now()) { source } else { none }
 }
 
+// Whether the feed has just the download's entries on its days, with as many copies of each.
 spec fn reproduces(source: Feed, whole: Download) -> Bool {
   every entry: Entry {
     if whole.days.first <= entry.date <= whole.days.last {
@@ -158,10 +159,20 @@ spec fn reproduces(source: Feed, whole: Download) -> Bool {
   }
 }
 
+// Whether each entry from before the history is just as it was, counting from the saved download.
+spec fn keeps_older_entries(saved: Feed, loaded: Feed, schedule: Schedule) -> Bool {
+  saved.history.as_of is some(at) and every id, entry in loaded.statement {
+    schedule.is_in_history(entry.date, at) or saved.statement.get(id) == entry
+  }
+}
+
+spec fn begins_cooldown(card: Card) -> Bool { Cooldowns.begin_after_failure(card) called }
+
+// The claims follow its steps, which are to load, download, record and save.
 fn Refresher.download_and_save(self, card: Card) -> Outcome {
-  // The bank is asked about this card, from early enough for each pending purchase in its
-  // history. Those are also the days that are recorded, and in that feed.
   claim before Store.load(_, loaded) { loaded == card }
+
+  // The bank is asked about this card, from early enough for each pending purchase in its history.
   claim before Bank.download(_, asked, days, given) {
     asked == card
       and given == @schedule
@@ -170,47 +181,36 @@ fn Refresher.download_and_save(self, card: Card) -> Outcome {
       and @schedule.reaches_every_pending(days, seen, now)
   }
 
-  // They're the schedule's days for that feed, at the time that's recorded as the download's.
-  claim before Feed.record(seen, recorded, at, _, _) {
-    recorded.days == @schedule.days_to_download(seen, at)
-  }
-
-  // A download is recorded as full just if one was due, and it then went back over the history.
+  // What's recorded is a complete download, in the feed that was loaded. It has the schedule's days
+  // for that feed at the time that's recorded, and it's called full just if a full one was due.
   claim before Feed.record(seen, recorded, at, is_full, _) {
-    is_full == @schedule.is_full_due(seen, at)
+    last Bank.download returned whole
+      and identical(whole, recorded)
+      and last Store.load returned loaded
+      and identical(loaded, seen)
+      and recorded.days == @schedule.days_to_download(seen, at)
+      and @schedule.reaches_every_pending(recorded.days, seen, at)
+      and is_full == @schedule.is_full_due(seen, at)
       and if is_full { @schedule.reaches_history(recorded.days, at) }
   }
 
-  // An entry from before the history stays just as it was, whatever the bank lists.
-  claim before Store.save(_, saved) {
-    last Store.load returned loaded
-      and saved.history.as_of is some(at)
-      and every id, entry in loaded.statement {
-        @schedule.is_in_history(entry.date, at) or saved.statement.get(id) == entry
-      }
-  }
-
-  claim before Feed.record(seen, recorded, at, _, _) {
-    last Store.load returned loaded
-      and identical(loaded, seen)
-      and @schedule.reaches_every_pending(recorded.days, seen, at)
-  }
-
-  // Nothing is recorded or saved unless the download was complete.
-  claim before Feed.record(_, recorded, _, _, _) {
-    last Bank.download returned whole and identical(whole, recorded)
-  }
-
-  claim before Store.save(_, saved) {
-    saved.history.card == card and last Bank.download returned whole and reproduces(saved, whole)
-  }
-
-  // A save keeps every link that the file had.
-  claim before Store.save(_, saved) {
-    last Store.load returned loaded and saved.history.links.starts_with(loaded.history.links)
-  }
-
   claim Feed.record.calls.size <= 1
+
+  // What's saved is this card's feed. It reproduces a complete download, and keeps the links and
+  // the older entries that the file had, whatever the bank lists.
+  claim before Store.save(_, saved) {
+    saved.history.card == card
+      and last Bank.download returned whole
+      and reproduces(saved, whole)
+      and last Store.load returned loaded
+      and saved.history.links.starts_with(loaded.history.links)
+      and keeps_older_entries(saved, loaded, @schedule)
+  }
+
+  // No app hears of a change that hasn't been saved.
+  claim if succeeds {
+    after Feed.record(_, _, _, _, _) returned _ { Store.save returned _ }
+  }
 
   // Apps are answered from the very feed that was saved. If the download failed, they're answered
   // from the one that was loaded, and nothing is saved.
@@ -225,21 +225,10 @@ fn Refresher.download_and_save(self, card: Card) -> Outcome {
     }
   }
 
+  // A failure begins the card's cooldown. Beginning again after midnight can't swallow one.
   claim if succeeds {
-    after Refresher.download_within_history(_, _, _) failed _ {
-      Cooldowns.begin_after_failure(card) called
-    }
-  }
-
-  claim if succeeds {
-    after Bank.download(_, _, _, _) failed Incomplete(_) {
-      Cooldowns.begin_after_failure(card) called
-    }
-  }
-
-  // No app hears of a change that hasn't been saved.
-  claim if succeeds {
-    after Feed.record(_, _, _, _, _) returned _ { Store.save returned _ }
+    after Refresher.download_within_history(_, _, _) failed _ { begins_cooldown(card) }
+      and after Bank.download(_, _, _, _) failed Incomplete(_) { begins_cooldown(card) }
   }
 
   var source = @store.load(card)

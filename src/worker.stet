@@ -11,7 +11,7 @@ import semaphore
 import tasks
 import ./allowance { Allowance, Turns }
 import ./bank { Bank }
-import ./cooldowns { Cooldowns, CardCooldowns }
+import ./cooldowns { CardCooldowns, Cooldowns }
 import ./feed { Card }
 import ./messages { Answer, BadLine, Request }
 import ./pace { NextInLine }
