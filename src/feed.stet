@@ -5,9 +5,9 @@ import json { Json }
 import sha256
 import ./changes { Change, Id, Statement, after_applying }
 import ./entry { Entry }
-import ./linkable
-import ./linking
-import ./links { Link, Made }
+import ./link_candidates
+import ./link_ledger { Link, Made }
+import ./link_pairing
 import ./pages { Download }
 import ./reconcile
 
@@ -41,7 +41,7 @@ pub type Feed { pub readonly history: History, pub readonly statement: Statement
   // There's always a cursor for the end of the log.
   claim @history.log.is_empty() or @history.checksums.has(@history.log.size)
   // No id is in two links, and each leads from an entry that has gone to one that's final.
-  claim links.share_no_id(@history.links)
+  claim link_ledger.share_no_id(@history.links)
   claim every made in @history.links {
     made.at <= @history.log.size and made.link.is_settled(@statement, @history.next_id)
   }
@@ -57,7 +57,7 @@ pub fn Feed.restore(take history: History) -> Feed? {
   prove every id, _ in statement { id < history.next_id }
 
   if not history.log.is_empty() and not history.checksums.has(history.log.size) { return none }
-  _ = try links.ids_if_distinct(history.links)
+  _ = try link_ledger.ids_if_distinct(history.links)
   for made in history.links {
     if made.at > history.log.size or not made.link.is_settled(statement, history.next_id) {
       return none
@@ -136,8 +136,11 @@ pub fn Feed.record(edit self, download: Download, began: Moment, is_full: Bool, 
     digest = sha256.sha256("{@history.card} {cursor} {json.encode(news)}")
     @history.checksums[@history.log.size] = codec.hex(digest[..8])
 
-    links.extend(edit @history.links, @statement, next_id, @history.log.size, linked => {
-      linking.propose(linkable.sides(by_download(@history.log, @history.checksums), linked), holds)
+    link_ledger.extend(edit @history.links, @statement, next_id, @history.log.size, linked => {
+      link_pairing.propose(
+        link_candidates.sides(by_download(@history.log, @history.checksums), linked),
+        holds,
+      )
     })
   }
 }

@@ -2,7 +2,7 @@
 import json { Json }
 import ./changes { Change, Id, after_applying }
 import ./feed { Card, Feed }
-import ./links { Link }
+import ./link_ledger { Link }
 
 pub data Request { app: Text, card: Card, cursor: Text = feed.start }
 

@@ -1,8 +1,8 @@
-// Brings a statement up to date with a download. The matching only proposes which ids to keep, so
-// a mistake in it can't add, lose or alter an entry.
+// Brings a statement up to date with a download. id_pairing.stet only proposes which ids to keep,
+// so a mistake there can't add, lose or alter an entry.
 import ./changes { Id, Statement }
 import ./entry { Entry }
-import ./matching
+import ./id_pairing
 import ./pages { Download }
 
 // How many of a statement's entries are equal to this one.
@@ -49,7 +49,7 @@ pub fn updated(
   seen.retain((_, entry) => download.days.has(entry.date))
   after.retain((_, entry) => not download.days.has(entry.date))
 
-  proposed = matching.propose(seen, download.entries, dropped)
+  proposed = id_pairing.propose(seen, download.entries, dropped)
   for at, listed in download.entries {
     invariant every entry: Entry {
       if download.days.has(entry.date) {

@@ -2,7 +2,7 @@
 import sim { FaultKind }
 import server/scenarios { CommandResult, Peers, power_loss, read_file, run_command, set_peer, wait }
 import /src/changes { Row }
-import /src/links { Link }
+import /src/link_ledger { Link }
 import /src/samples { monday, pending, posted, wednesday }
 import ./support/apps { App, answers_in, requests_for_new_cards }
 import ./support/fake_bank { FakeBank }

@@ -2,7 +2,7 @@
 import server/scenarios { FakeResponse, Peers, run_command, set_disk_fault, start_command, wait }
 import /src/changes { Removal, Row }
 import /src/entry { Entry }
-import /src/links { Link }
+import /src/link_ledger { Link }
 import /src/messages { Answer, Update }
 import /src/samples { Minutes, monday, pending, posted }
 import ./support/apps {

@@ -3,7 +3,7 @@ import json
 import server/scenarios { HostProcess, Peers, becomes_true, run_command }
 import /src/changes { Change, Id }
 import /src/entry { Entry }
-import /src/links { Link }
+import /src/link_ledger { Link }
 import /src/messages { Answer, Update }
 import /src/samples { monday }
 import ./fake_bank { FakeBank }

@@ -1,8 +1,8 @@
-// Works out which final entries replaced the pending purchases that were removed.
+// Proposes links: works out which final entries replaced the pending purchases that were removed.
 import ./entry { Entry }
 import ./fitting { Amounts, Dates, Round, Search }
-import ./linkable { Item, Sides }
-import ./links { Link }
+import ./link_candidates { Item, Sides }
+import ./link_ledger { Link }
 
 // `holds` has the amounts that say nothing about the final one.
 pub fn propose(sides: Sides, holds: [Int]) -> List<Link> {

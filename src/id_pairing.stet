@@ -1,5 +1,6 @@
-// Works out which entries of a download are ones that were seen before: first those that are
-// unchanged, and then pending purchases that have come back in another form.
+// Proposes which entries of a download keep the ids of ones that were seen before: first those that
+// are unchanged, and then pending purchases that have come back in another form. A purchase that
+// keeps its id is never removed, so it needs no link.
 import ./changes { Id, Statement }
 import ./entry { Entry }
 import ./fitting { Amounts, Fit, Round, Search, fit }

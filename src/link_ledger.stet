@@ -1,5 +1,6 @@
-// A link tells apps which final entry replaced a pending purchase that was removed. The linking
-// only proposes them, so a mistake in it can't put an id in two links, or alter an earlier one.
+// The links that a feed has made, and the rules that they keep. A link tells apps which final entry
+// replaced a pending purchase that was removed. link_pairing.stet only proposes new ones, so a
+// mistake there can't put an id in two links, or alter an earlier one.
 import ./changes { Id, Statement }
 
 pub data Link { pending: Id, final: Id }
