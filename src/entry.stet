@@ -13,3 +13,5 @@ pub data Entry {
 }
 
 pub Entry is Json
+
+pub fn descriptions(entries: [Entry]) -> List<Text> { entries.map(entry => entry.merchant) }

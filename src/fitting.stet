@@ -1,7 +1,7 @@
 // Finds the entries that could be the same purchase as a pending one, by name, date and amount. It
 // never tries every pair, since a busy card would hold up all the others.
 import time
-import ./entry { Entry }
+import ./entry { Entry, descriptions }
 import ./merchant { Block }
 
 // A final entry may be dated a day early, because the merchant is in another time zone.
@@ -33,8 +33,6 @@ pub fn Search.new(take purchases: List<Entry>, take entries: List<Entry>) -> Sea
 
   Search { purchases, entries, blocks }
 }
-
-fn descriptions(entries: [Entry]) -> List<Text> { entries.map(entry => entry.merchant) }
 
 fn order(entry: Entry) -> (Bool, time.Date, Int) {
   (entry.status is :pending, entry.date, entry.amount)

@@ -7,10 +7,10 @@ import ./link_ledger { Link }
 // `holds` has the amounts that say nothing about the final one.
 pub fn propose(sides: Sides, holds: [Int]) -> List<Link> {
   if sides.pending.is_empty() { return [] }
-  (pending, final) = (groups_of(sides.pending), groups_of(sides.final))
-  var search = Search(pending.map(group => group.entry), final.map(group => group.entry))
-  oldest = pending.map(group => group.members[0].added_by)
-  newest = final.map(group => group.members[group.members.size - 1].added_by)
+  (pending, final) = (twins_among(sides.pending), twins_among(sides.final))
+  var search = Search(pending.map(twins => twins.entry), final.map(twins => twins.entry))
+  oldest = pending.map(twins => twins.items[0].added_by)
+  newest = final.map(twins => twins.items[twins.items.size - 1].added_by)
 
   var found = List<Link>()
   for dates in Dates.all {
@@ -23,8 +23,8 @@ pub fn propose(sides: Sides, holds: [Int]) -> List<Link> {
         .filter(((earlier, later)) => fit_one_for_one(pending[earlier], final[later]))
       search.remove(pairs)
       for (earlier, later) in pairs {
-        for at, purchase in pending[earlier].members {
-          found.push(Link { pending: purchase.id, final: final[later].members[at].id })
+        for at, purchase in pending[earlier].items {
+          found.push(Link { pending: purchase.id, final: final[later].items[at].id })
         }
       }
     }
@@ -34,14 +34,14 @@ pub fn propose(sides: Sides, holds: [Int]) -> List<Link> {
 }
 
 // Identical entries, which count as one candidate. They're in order of id, and so of age.
-type Group { entry: Entry, members: List<Item> }
+type Twins { entry: Entry, items: List<Item> }
 
-fn groups_of(items: [Item]) -> List<Group> {
-  items.group_by(item => item.entry).map((entry, members) => Group { entry, members })
+fn twins_among(items: [Item]) -> List<Twins> {
+  items.group_by(item => item.entry).map((entry, alike) => Twins { entry, items: alike })
 }
 
-// All of both groups are linked, or else none.
-fn fit_one_for_one(pending: Group, final: Group) -> Bool {
-  pending.members.size == final.members.size
-    and every at, purchase in pending.members { purchase.added_by < final.members[at].added_by }
+// All the twins on both sides are linked, or else none.
+fn fit_one_for_one(pending: Twins, final: Twins) -> Bool {
+  pending.items.size == final.items.size
+    and every at, purchase in pending.items { purchase.added_by < final.items[at].added_by }
 }
