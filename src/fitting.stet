@@ -64,11 +64,16 @@ pub fn Search.remove(edit self, pairs: [(Size, Size)]) {
   }
 }
 
-// Whether a purchase has an entry's date, and whether it has its amount. The greater is the better.
-pub type Fit = (Bool, Bool)
+// How well a purchase fits an entry. The greater is the better, and the date counts first.
+pub data Fit { has_same_date: Bool, has_same_amount: Bool }
+
+pub Fit is Ordered
 
 pub fn fit(purchase: Entry, entry: Entry) -> Fit {
-  (purchase.date == entry.date, purchase.amount == entry.amount)
+  Fit {
+    has_same_date: purchase.date == entry.date,
+    has_same_amount: purchase.amount == entry.amount,
+  }
 }
 
 // Returns, for each entry, the best fit of any purchase that could keep its id as that entry.
@@ -144,12 +149,21 @@ fn Round.includes(self, purchase: Entry) -> Bool {
   @amounts is not :hold or @holds.has(purchase.amount)
 }
 
-// Whether an entry is still pending, how many days it's after a purchase, and its amount's side.
-type Place = (Bool, Int, Int)
+// Where an entry stands, as seen from a purchase. Places are ordered by these fields in turn.
+data Place {
+  is_pending: Bool,
+  days_later: Int,
+  amount_side: Int,  // It's 0 if the amount fits, -1 if it's too low, and 1 if it's too high.
+}
+
+Place is Ordered
 
 fn Round.place(self, purchase: Entry, entry: Entry) -> Place {
-  days = time.days_between(purchase.date, entry.date)
-  (entry.status is :pending, days, @amounts.side(purchase.amount, entry.amount))
+  Place {
+    is_pending: entry.status is :pending,
+    days_later: time.days_between(purchase.date, entry.date),
+    amount_side: @amounts.side(purchase.amount, entry.amount),
+  }
 }
 
 // Returns the parts of `sorted` that fit.
@@ -160,8 +174,12 @@ fn Round.runs(self, sorted: [Size], place: fn(Size) -> Place) -> List<[Size]> {
   }
 
   // An entry that's pending on another day is another purchase.
-  var runs: List<[Size]> = [run_at((true, 0, 0), sorted, place)]
-  for days in first_day..=last_day { runs.push(run_at((false, days, 0), sorted, place)) }
+  still_pending = Place { is_pending: true, days_later: 0, amount_side: 0 }
+  var runs: List<[Size]> = [run_at(still_pending, sorted, place)]
+  for days_later in first_day..=last_day {
+    runs.push(run_at(Place { is_pending: false, days_later, amount_side: 0 }, sorted, place))
+  }
+
   runs
 }
 
