@@ -1,6 +1,10 @@
 // Decides whether two descriptions name the same merchant. A pending purchase usually has the
 // terminal's short wording, and its final entry a longer one with a branch or a town.
-part merchant_search
+//
+// This file reads names and compares their words. merchant_search.stet finds the names that match,
+// and is all that the worker calls. merchant_rule.stet has the plain rule that it's checked
+// against.
+part merchant_rule, merchant_search
 
 import text_search
 import unicode
@@ -26,9 +30,9 @@ const nukta = '\u{93c}'
 
 // The words of a description that tell merchants apart, in lower case and without accents. One that
 // has none, such as PAYPAL, is known by its exact `spelling`, unless it's blank.
-pub type Name { words: List<Text>, spelling: Text? = none }
+type Name { words: List<Text>, spelling: Text? = none }
 
-pub fn Name.new(description: Str) -> Name {
+fn Name.new(description: Str) -> Name {
   words = words_in(description).filter(word => not filler.has(word))
   if words.is_empty() and not description.is_blank() {
     return Name { words, spelling: description }
@@ -68,30 +72,6 @@ fn is_reference(word: Str) -> Bool {
 }
 
 fn digit_count(word: Str) -> Int { word.bytes.count(byte => byte.is_digit()) }
-
-// The whole of one name has to begin the other. A shared first word isn't enough, or Blue Bottle
-// would be Blue Apron.
-pub fn Name.matches(self, other: Name) -> Bool {
-  if @spelling is not none { return @spelling == other.spelling }
-  begins(@words, other.words) or begins(other.words, @words)
-}
-
-// However a merchant is called, its purchases can keep their ids.
-pub proof fn matches_itself(description: Str) {
-  claim description.is_blank() or Name(description).matches(Name(description))
-}
-
-fn begins(short: [Text], long: [Text]) -> Bool {
-  // A busy card compares many pairs, and the first letter rules out most without joining words.
-  if short.is_empty() or long.is_empty() or short[0].get(0) != long[0].get(0) { return false }
-  begins_by_words(short, long) or begins_by_letters(short, long)
-}
-
-fn begins_by_words(short: [Text], long: [Text]) -> Bool {
-  short.size <= long.size and every at, word in short {
-    word == long[at] or stands_for(word, long[at], at) or stands_for(long[at], word, at)
-  }
-}
 
 // `position` is where both words are in their names.
 fn stands_for(short: Str, word: Str, position: Size) -> Bool {

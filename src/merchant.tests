@@ -1,5 +1,6 @@
 import random
 
+// This asks the plain rule, which the last tests compare with the worker's search.
 fn is_same(first: Str, second: Str) -> Bool { Name(first).matches(Name(second)) }
 
 test "a merchant is recognized in its other wordings" {
@@ -130,7 +131,7 @@ test "names that differ in one vowel or tone mark are two merchants', wherever i
   }
 }
 
-// ## Searching long lists
+// ## The search that the worker uses, against the plain rule
 
 fn expect_search_to_agree(left: [Text], right: [Text]) {
   var found = List<(Int, Int)>(), expected = List<(Int, Int)>()

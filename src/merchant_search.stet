@@ -1,4 +1,4 @@
-// Finds the names that match in two long lists, without comparing every pair.
+// Finds the names that match in two lists of any length, without comparing every pair.
 part of merchant
 
 // Positions in two lists of descriptions. Each of these on the left matches each on the right.
@@ -7,6 +7,8 @@ pub data Block { left: List<Size>, right: List<Size> }
 // Each pair of descriptions whose names match is in just one of the blocks. There's a block for
 // each name that begins others, so a busy merchant's pairs are never listed one by one.
 pub fn matching_blocks(left: [Text], right: [Text]) -> List<Block> {
+  claim never uses Name.matches
+
   if left.is_empty() or right.is_empty() { return [] }
   (left_names, left_positions, left_spellings) = distinct_names(left)
   (right_names, right_positions, right_spellings) = distinct_names(right)
