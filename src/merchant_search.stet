@@ -10,54 +10,58 @@ pub fn matching_blocks(left: [Text], right: [Text]) -> List<Block> {
   claim never uses Name.matches
 
   if left.is_empty() or right.is_empty() { return [] }
-  (left_names, left_positions, left_spellings) = distinct_names(left)
-  (right_names, right_positions, right_spellings) = distinct_names(right)
+  (lefts, rights) = (distinct_names(left), distinct_names(right))
 
   var blocks = List<Block>()
-  for spelling, positions in left_spellings {
-    if right_spellings.get(spelling) is some(alike) {
+  for spelling, positions in lefts.by_spelling {
+    if rights.by_spelling.get(spelling) is some(alike) {
       blocks.push(Block { left: positions, right: alike })
     }
   }
 
-  begun_by_left = beginnings(left_names, right_names)
+  begun_by_left = beginnings(lefts.worded, rights.worded)
   for short, longs in begun_by_left {
     blocks.push(Block {
-      left: left_positions[short],
-      right: longs.keys().flat_map(long => right_positions[long]),
+      left: lefts.worded[short].positions,
+      right: longs.keys().flat_map(long => rights.worded[long].positions),
     })
   }
 
-  for short, longs in beginnings(right_names, left_names) {
+  for short, longs in beginnings(rights.worded, lefts.worded) {
     // Names that begin each other already have a block.
     unseen = longs.keys().filter(long => begun_by_left.get(long)?.has(short) != true)
     if unseen.is_empty() { continue }
     blocks.push(Block {
-      left: unseen.flat_map(long => left_positions[long]),
-      right: right_positions[short],
+      left: unseen.flat_map(long => lefts.worded[long].positions),
+      right: rights.worded[short].positions,
     })
   }
 
   blocks
 }
 
-// Returns each name that has words once, and the positions of the descriptions that have it. Last
-// come the positions of those that are known by their spelling.
-fn distinct_names(descriptions: [Text]) -> (List<Name>, List<List<Size>>, Map<Text, List<Size>>) {
-  var positions = Map<List<Text>, List<Size>>(), spellings = Map<Text, List<Size>>()
+// The names in a list of descriptions, each once, with the positions of those that have it.
+type DistinctNames { worded: List<WordedName>, by_spelling: Map<Text, List<Size>> }
+type WordedName { words: List<Text>, positions: List<Size> }
+
+fn distinct_names(descriptions: [Text]) -> DistinctNames {
+  var by_words = Map<List<Text>, List<Size>>(), by_spelling = Map<Text, List<Size>>()
   for at, description in descriptions {
     name = Name(description)
-    if name.spelling is some(spelling) { spellings.get_or_insert(spelling, []).push(at) }
-    if not name.words.is_empty() { positions.get_or_insert(name.words, []).push(at) }
+    if name.spelling is some(spelling) { by_spelling.get_or_insert(spelling, []).push(at) }
+    if not name.words.is_empty() { by_words.get_or_insert(name.words, []).push(at) }
   }
 
-  (positions.keys().map(words => Name { words }), positions.values(), spellings)
+  DistinctNames {
+    worded: by_words.map((words, positions) => WordedName { words, positions }),
+    by_spelling,
+  }
 }
 
 // For each short name that begins any, the long ones that it begins. Both are given by position.
 type Beginnings = Map<Size, Set<Size>>
 
-fn beginnings(shorts: [Name], longs: [Name]) -> Beginnings {
+fn beginnings(shorts: [WordedName], longs: [WordedName]) -> Beginnings {
   var found = Beginnings()
   add_beginnings_by_words(edit found, shorts, longs)
   add_beginnings_by_letters(edit found, shorts, longs)
@@ -68,7 +72,7 @@ fn beginnings(shorts: [Name], longs: [Name]) -> Beginnings {
 type Branch { shorts: List<Size>, longs: List<Size>, word_count: Size }
 
 // Splits both lists by their first words, then the parts that are alike by their second, and so on.
-fn add_beginnings_by_words(edit found: Beginnings, shorts: [Name], longs: [Name]) {
+fn add_beginnings_by_words(edit found: Beginnings, shorts: [WordedName], longs: [WordedName]) {
   var branches: List<Branch> = [
     Branch { shorts: all_of(shorts), longs: all_of(longs), word_count: 0 },
   ]
@@ -99,10 +103,10 @@ fn add_beginnings_by_words(edit found: Beginnings, shorts: [Name], longs: [Name]
   }
 }
 
-fn all_of(names: [Name]) -> List<Size> { List.filled_by(names.size, at => at) }
+fn all_of(names: [WordedName]) -> List<Size> { List.filled_by(names.size, at => at) }
 
 // Groups some of the names by their word at `position`, and leaves out those that are too short.
-fn by_word(names: [Name], chosen: [Size], position: Size) -> Map<Text, List<Size>> {
+fn by_word(names: [WordedName], chosen: [Size], position: Size) -> Map<Text, List<Size>> {
   chosen.filter(at => position < names[at].words.size).group_by(at => names[at].words[position])
 }
 
@@ -127,7 +131,7 @@ fn shortenings_among(words: Map<Text, List<Size>>, word: Str, position: Size) ->
 }
 
 // Once they're sorted, the names that start with the same letters are next to each other.
-fn add_beginnings_by_letters(edit found: Beginnings, shorts: [Name], longs: [Name]) {
+fn add_beginnings_by_letters(edit found: Beginnings, shorts: [WordedName], longs: [WordedName]) {
   sorted = all_of(longs).map(long => (longs[long].words.join(""), long)).sorted()
   for short, name in shorts {
     letters = name.words.join("")
