@@ -1,14 +1,16 @@
 #!/usr/bin/env python3
 """Counts the built program's requests at a bank that keeps its connections open, and breaks them.
 
-The fake bank of src/main.tests doesn't show what the HTTP client does then.
+The fake bank of src/scenes doesn't show what the HTTP client does then.
 """
-import json
 import os
-import subprocess
+import sys
 import threading
 import time
 from http.server import BaseHTTPRequestHandler, ThreadingHTTPServer
+
+sys.dont_write_bytecode = True
+from support import worker
 
 EMPTY_LIST = b'{"total":0,"entries":[]}'
 planned = []  # What the bank does with its next requests. After those, it sends an empty list.
@@ -45,15 +47,8 @@ def ask(folder, cards, plan, *options):
     """Runs the worker, which has to answer for each card, and returns when its requests came."""
     planned[:] = plan
     arrivals.clear()
-    run = subprocess.run(
-        [os.environ["PROGRAM"], folder, "--downloads", "1", *options],
-        input="".join(json.dumps({"app": "penny", "card": card}) + "\n" for card in cards),
-        env={**os.environ, "BANK_URL": os.environ["URL"], "BANK_TOKEN": "placeholder-token"},
-        capture_output=True,
-        text=True,
-        timeout=60,
-    )
-    assert run.returncode == 0 and len(run.stdout.splitlines()) == len(cards), run
+    code, answers = worker.run(folder, worker.requests_for(cards), "--downloads", "1", *options)
+    assert code == 0 and len(answers) == len(cards), (code, answers)
     return list(arrivals)
 
 

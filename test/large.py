@@ -3,7 +3,6 @@
 import datetime
 import json
 import os
-import subprocess
 import sys
 import time
 from collections import Counter
@@ -12,6 +11,7 @@ from pathlib import Path
 sys.dont_write_bytecode = True
 sys.path.insert(0, str(Path(__file__).resolve().parent.parent / "demo"))
 import bank
+from support import worker
 
 cards = {}
 bank_requests = []
@@ -29,17 +29,10 @@ def entry(days_ago, amount, merchant, status):
 
 def ask(requests, *options):
     began = time.monotonic()
-    run = subprocess.run(
-        [os.environ["PROGRAM"], "state", "--requests", "100000", "--per", "1s", *options],
-        input="".join(json.dumps(request) + "\n" for request in requests),
-        env={**os.environ, "BANK_URL": os.environ["URL"], "BANK_TOKEN": "placeholder-token"},
-        capture_output=True,
-        text=True,
-        timeout=300,
-    )
-    assert run.returncode == 0, run.stderr
+    code, answers = worker.run("state", requests, *worker.AMPLE_ALLOWANCE, *options, time_limit=300)
+    assert code == 0, f"the worker exited with {code}"
     print(f"{len(requests)} requests took {time.monotonic() - began:.1f} s")
-    return [json.loads(line) for line in run.stdout.splitlines()]
+    return answers
 
 
 def apply(held, answer):

@@ -12,6 +12,9 @@ from collections import Counter
 from http.server import BaseHTTPRequestHandler, ThreadingHTTPServer
 from pathlib import Path
 
+sys.dont_write_bytecode = True
+from support import worker
+
 TODAY = datetime.date.today().isoformat()
 ENTRY = {"date": TODAY, "amount": 450, "merchant": "Café", "status": "posted"}
 PAGE = json.dumps({"total": 1, "entries": [ENTRY]}, ensure_ascii=False).encode()
@@ -66,21 +69,15 @@ def download(url, plans):
     """Asks for a card for each plan, which has to be used up exactly, and returns the answers."""
     cards = {f"card-{len(planned) + n}": plan for n, plan in enumerate(plans)}
     planned.update(cards)
-    run = subprocess.run(
-        [os.environ["PROGRAM"], "state", "--requests", "100000", "--per", "1s", "--downloads", "200"],
-        input="".join(json.dumps({"app": "penny", "card": card}) + "\n" for card in cards),
-        env={
-            **os.environ,
-            "BANK_URL": url,
-            "BANK_TOKEN": "placeholder-token",
-            "SSL_CERT_FILE": os.path.abspath("ca.pem"),
-        },
-        capture_output=True,
-        text=True,
-        timeout=120,
+    _, answers = worker.run(
+        "state",
+        worker.requests_for(cards),
+        *worker.AMPLE_ALLOWANCE,
+        "--downloads", "200",
+        env={"BANK_URL": url, "SSL_CERT_FILE": os.path.abspath("ca.pem")},
+        time_limit=120,
     )
-    answers = [json.loads(line) for line in run.stdout.splitlines()]
-    assert len(answers) == len(cards), run
+    assert len(answers) == len(cards), answers
     for answer in answers:
         plan = cards[answer["card"]]
         assert asked[answer["card"]] == len(plan), (url, plan[0], asked[answer["card"]], answer)

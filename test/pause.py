@@ -9,7 +9,7 @@ from collections import Counter
 from http.server import BaseHTTPRequestHandler, ThreadingHTTPServer
 
 sys.dont_write_bytecode = True
-from backlog import ask, new_cards, next_answer, worker
+from support.worker import ask, new_cards, next_answer, start_with_few_files
 
 bank_is_answering = threading.Event()
 arrivals = []
@@ -42,7 +42,7 @@ def expect_paused_to_the_end(process, cards):
 def whole_line_is_answered(folder, cards):
     arrivals.clear()
     bank_is_answering.clear()
-    with worker(folder, "--wait-out", "10s", "--downloads", "1") as process:
+    with start_with_few_files(folder, "--wait-out", "10s", "--downloads", "1") as process:
         ask(process, cards + ["not a card"])
         assert next_answer(process) == ("invalid", None)
         bank_is_answering.set()
@@ -52,7 +52,7 @@ def whole_line_is_answered(folder, cards):
 
 def pause_outlasts_a_restart(folder, card):
     arrivals.clear()
-    with worker(folder, "--wait-out", "10s") as process:
+    with start_with_few_files(folder, "--wait-out", "10s") as process:
         ask(process, [card])
         expect_paused_to_the_end(process, [card])
     assert not arrivals
