@@ -1,14 +1,12 @@
 #!/usr/bin/env python3
 """Runs the built program while many cards are waiting for a bank that has stalled."""
-import os
 import sys
 import threading
 from collections import Counter
-from pathlib import Path
+from http.server import ThreadingHTTPServer
 
 sys.dont_write_bytecode = True
-sys.path.insert(0, str(Path(__file__).resolve().parent.parent / "demo"))
-import bank
+from support import demo_bank
 from support.worker import ask, new_cards, next_answer, start_with_few_files
 
 bank_is_answering = threading.Event()
@@ -50,8 +48,8 @@ def every_request_is_taken_in(card_count, app_count=3):
 
 if __name__ == "__main__":
     # A worker that's killed leaves the bank writing to closed connections.
-    bank.ThreadingHTTPServer.handle_error = lambda *_: None
-    bank.start(int(os.environ["PORT"]), activity, page_size=500)
+    ThreadingHTTPServer.handle_error = lambda *_: None
+    demo_bank.start(activity, page_size=500)
     for count in [1, 100, 500]:
         every_request_is_taken_in(count)
     for count in [0, 1_000, 50_000]:

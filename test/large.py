@@ -1,56 +1,13 @@
 #!/usr/bin/env python3
 """Runs the built program, over real HTTP, on very busy cards and on many requests at once."""
-import datetime
-import json
-import os
 import sys
-import time
 from collections import Counter
-from pathlib import Path
 
 sys.dont_write_bytecode = True
-sys.path.insert(0, str(Path(__file__).resolve().parent.parent / "demo"))
-import bank
-from support import worker
-
-cards = {}
-bank_requests = []
-
-
-def activity(card, _first, _last):
-    bank_requests.append(card)
-    return cards.get(card)
-
-
-def entry(days_ago, amount, merchant, status):
-    date = datetime.date.today() - datetime.timedelta(days=days_ago)
-    return {"date": date.isoformat(), "amount": amount, "merchant": merchant, "status": status}
-
-
-def ask(requests, *options):
-    began = time.monotonic()
-    code, answers = worker.run("state", requests, *worker.AMPLE_ALLOWANCE, *options, time_limit=300)
-    assert code == 0, f"the worker exited with {code}"
-    print(f"{len(requests)} requests took {time.monotonic() - began:.1f} s")
-    return answers
-
-
-def apply(held, answer):
-    for change in answer["changes"]:
-        assert (change["id"] in held) == (change["type"] != "added"), change
-        if change["type"] == "removed":
-            del held[change["id"]]
-        else:
-            held[change["id"]] = change["entry"]
-    return held
-
-
-def tally(entries):
-    return Counter(json.dumps(entry, sort_keys=True) for entry in entries)
-
-
-def shop(number):
-    return "".join("bcdfghjklm"[int(digit)] + "o" for digit in reversed(f"{number:05}"))
+from support.busy_cards import (
+    apply, ask, bank_requests, cards, city_finals, city_purchases, entry, follow, shop, start_bank,
+    tally,
+)
 
 
 def busy_card(pending_count=3_000, posted_count=50_000):
@@ -72,35 +29,24 @@ def busy_card(pending_count=3_000, posted_count=50_000):
     assert tally(apply(held, second).values()) == tally(cards["fleet"])
 
 
-def follow(card, *lists):
-    """Downloads each list in turn, and returns the entries that the last answer links."""
-    request = {"app": "penny", "card": card}
-    held, seen = {}, {}
-    for listed in lists:
-        cards[card] = listed
-        began = time.monotonic()
-        [answer] = ask([request], "--fresh-for", "0s", "--hold", "100")
-        assert time.monotonic() - began < 30, f"{card} was slow"
-        request["cursor"] = answer["cursor"]
-        seen.update(apply(held, answer))
-        assert tally(held.values()) == tally(listed)
-    return [(seen[link["pending"]], seen[link["final"]]) for link in answer.get("links", [])]
+def links_after(card, *lists):
+    return follow(card, lists, "--hold", "100").links
 
 
-def many_merchants(count=53_000):
+def many_merchants_are_linked(count=53_000):
     """Every purchase vanishes before it posts, and only the names' later words tell them apart."""
-    purchases = [entry(3, 2000, f"SQ *CITY {shop(n).upper()}", "pending") for n in range(count)]
-    finals = [entry(1, 2400, f"City {shop(n)} Oakland", "posted") for n in range(count)]
-    assert follow("merchants", purchases, [], finals) == list(zip(purchases, finals))
+    purchases, finals = city_purchases(count), city_finals(count)
+    assert links_after("merchants", purchases, [], finals) == list(zip(purchases, finals))
 
 
-def one_merchant(count=26_500):
+def one_merchant_is_linked(count=26_500):
     """Every hold is a rival for every bill. The other purchases have only their amounts to go by."""
     holds = [entry(1, 100, f"SHELL OIL {n:05}", "pending") for n in range(count)]
     bills = [entry(1, 200_000 + n, "Shell Oil", "posted") for n in range(count)]
     purchases = [entry(3, 50_000 + n, "SHELL", "pending") for n in range(count)]
     finals = [entry(1, 50_000 + n, f"Shell {shop(n)}", "posted") for n in range(count)]
-    assert follow("fuel", holds + purchases, [], bills + finals) == list(zip(purchases, finals))
+    linked = links_after("fuel", holds + purchases, [], bills + finals)
+    assert linked == list(zip(purchases, finals))
 
 
 def many_corrections(count=50_000):
@@ -108,7 +54,7 @@ def many_corrections(count=50_000):
     before = [entry(2, 2000, shop(n), "posted") for n in range(count)]
     after = [entry(2, 2100, shop(n), "posted") for n in range(count + 1)]
     purchases = [entry(3, 2100, shop(n), "pending") for n in range(count - 2_999, count + 1)]
-    linked = follow("corrected", before + purchases, before, after)
+    linked = links_after("corrected", before + purchases, before, after)
     assert linked == [(purchases[-1], after[-1])]
 
 
@@ -126,9 +72,9 @@ def many_requests(card_count=1_000, app_count=20):
 
 
 if __name__ == "__main__":
-    bank.start(int(os.environ["PORT"]), activity, page_size=500)
+    start_bank(page_size=500)
     busy_card()
-    many_merchants()
-    one_merchant()
+    many_merchants_are_linked()
+    one_merchant_is_linked()
     many_corrections()
     many_requests()

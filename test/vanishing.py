@@ -3,6 +3,7 @@
 import sys
 
 sys.dont_write_bytecode = True
-from shapes import try_shapes
+from support.card_shapes import try_shapes
 
-try_shapes(vanishes=True)
+if __name__ == "__main__":
+    try_shapes(vanishes=True)

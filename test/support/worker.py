@@ -39,7 +39,7 @@ def start(folder, *options, env=None, time_limit=60, open_files=None):
 
 
 def start_with_few_files(folder, *options):
-    """A usual limit on open files also limits a worker's tasks, so many cards can't each have one."""
+    """A usual limit on open files also limits a worker's tasks."""
     return start(folder, *AMPLE_ALLOWANCE, *options, open_files=256)
 
 
